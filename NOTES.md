@@ -1,0 +1,13 @@
+# Notes
+
+## Open questions
+- **Does the period start with a full shelf?** The spec doesn't say. Here it does, with nothing away for repair. A data center that already has machines in repair runs a higher risk than the report says, most of all when the period isn't much longer than a repair.
+- **Is the confidence for each level, or for the whole report?** Here it's for the whole report, which is the stricter reading, since the recommendation is picked by looking at every level.
+
+## Rules that must always hold
+1. A level is called sufficient or insufficient only when its whole range lies on that side of my target. Otherwise it's undecided.
+2. I'm only ever told to keep a level that was shown to be sufficient, and it's the smallest such level.
+3. All the ranges hold together with the confidence that I chose, however often they were checked.
+4. A period counts as a shortage exactly when a failure found no spare on the shelf, with repaired machines going back to stock.
+5. Sampling never goes past my trial budget, and never leaves a level undecided while there's budget left.
+6. The same seed and inputs give me the same report.
