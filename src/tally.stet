@@ -47,8 +47,14 @@ pub fn Tally.sample_until(edit self, fleet: Fleet, seed: u64, trials: Int) {
   )
 }
 
+pub spec fn Tally.periods_needing_over(self, stock: Int) -> Int {
+  @demands.sum(demand => if demand.spares <= stock { 0 } else { demand.periods })
+}
+
 // Returns the number of periods in which this stock would have run short.
 pub fn Tally.shortages(self, stock: Int) -> Int {
+  claim result == @periods_needing_over(stock)
+
   @demands.sum(demand => if demand.spares > stock { demand.periods } else { 0 })
 }
 
@@ -57,7 +63,9 @@ pub fn Tally.shortages(self, stock: Int) -> Int {
 pub fn Tally.levels_like(self, lowest: Size, up_to: Size) -> Levels {
   require lowest <= up_to
   claim result.lowest == lowest and result.highest <= up_to
-  claim every stock in lowest..=result.highest { @shortages(stock) == @shortages(lowest) }
+  claim every stock in lowest..=result.highest {
+    @periods_needing_over(stock) == @periods_needing_over(lowest)
+  }
 
   var highest = up_to
   for at, demand in @demands {

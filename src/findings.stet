@@ -1,0 +1,70 @@
+// What a tally shows about each stock level, and which level to recommend.
+import ./chance { Bounds, Chance }
+import ./confidence { Sample }
+import ./tally { Levels, Tally }
+
+// Levels that ran short in the same periods, and so have the same range.
+pub data Row { levels: Levels, sample: Sample, bounds: Bounds }
+
+// The rows go through the levels in order, with no gap and no overlap.
+pub spec fn covers(rows: [Row], levels: Levels) -> Bool {
+  rows.size >= 1
+    and rows[0].levels.lowest == levels.lowest
+    and rows[rows.size - 1].levels.highest == levels.highest
+    and every at in 1..rows.size { rows[at].levels.lowest == rows[at - 1].levels.highest + 1 }
+}
+
+// Puts a range on every level. Each end may be wrong with a probability of `error`.
+pub fn assess(tally: Tally, levels: Levels, error: F64) -> List<Row> {
+  claim covers(result, levels)
+  claim every row in result { row.sample.trials == tally.trials() }
+  claim every row in result {
+    every stock in row.levels.lowest..=row.levels.highest {
+      row.sample.shortages == tally.periods_needing_over(stock)
+    }
+  }
+
+  var rows = List<Row>(), lowest = levels.lowest
+  loop {
+    invariant levels.lowest <= lowest <= levels.highest
+    invariant if rows.is_empty() {
+      lowest == levels.lowest
+    } else {
+      rows[0].levels.lowest == levels.lowest and rows[rows.size - 1].levels.highest + 1 == lowest
+    }
+
+    invariant every at in 1..rows.size { rows[at].levels.lowest == rows[at - 1].levels.highest + 1 }
+    invariant every row in rows { row.sample.trials == tally.trials() }
+    invariant every row in rows {
+      every stock in row.levels.lowest..=row.levels.highest {
+        row.sample.shortages == tally.periods_needing_over(stock)
+      }
+    }
+
+    alike = tally.levels_like(lowest, up_to: levels.highest)
+    sample = Sample { shortages: tally.shortages(lowest), trials: tally.trials() }
+    rows.push(Row { levels: alike, sample, bounds: sample.bounds(error) })
+    if alike.highest == levels.highest { return rows }
+    lowest = alike.highest + 1
+  }
+}
+
+pub fn is_settled(rows: [Row], target: Chance) -> Bool {
+  claim result == every row in rows { row.bounds.high <= target or row.bounds.low > target }
+
+  rows.all(row => row.bounds.verdict(target) != :undecided)
+}
+
+// Returns the smallest level that was shown to be sufficient, if there is one.
+pub fn recommend(rows: [Row], target: Chance) -> Size? {
+  claim if result is some(stock) {
+    any row in rows { row.levels.lowest == stock and row.bounds.high <= target }
+  }
+
+  claim every row in rows {
+    if row.bounds.high <= target { result is some(stock) and stock <= row.levels.lowest }
+  }
+
+  sufficient = rows.filter(row => row.bounds.verdict(target) == :sufficient)
+  sufficient.min_by(row => row.levels.lowest)?.levels.lowest
+}
