@@ -1,0 +1,81 @@
+// No repair ends within the period, so the spares needed are the failures, whose mean is 2.
+const poisson_study = Study {
+  fleet: Fleet { servers: 10, failure_rate: 0.2, repair: :fixed(365.0), period: 365.0 },
+  levels: Levels { lowest: 0, highest: 7 },
+  target: 10,
+  confidence: 95,
+  budget: 100_000,
+  seed: 1,
+}
+
+// The true chance of a shortage in that study, in percent. It's 14.3 for 3 spares and 5.3 for 4.
+fn true_chance(stock: Int) -> F64 {
+  covered = List.filled_by(stock + 1, count => (2.0).powi(count) / F64(count + 1).gamma()).sum()
+  100.0 * (1.0 - (-2.0).exp() * covered)
+}
+
+const true_chance_of_three: Target = 14.287653950
+
+test "sampling stops at the first check that settles every level" {
+  outcome = poisson_study.run()
+  expect outcome.trials < poisson_study.budget
+  expect findings.is_settled(outcome.rows, 10)
+  expect findings.recommend(outcome.rows, 10) == 4
+
+  var earlier = Tally()
+  earlier.sample_until(poisson_study.fleet, 1, outcome.trials / 2)
+  rows = findings.assess(earlier, poisson_study.levels, 0.05 / (2.0 * 8.0 * 11.0))
+  expect not findings.is_settled(rows, 10)
+}
+
+test "the ranges allow for every check that the budget has, and not only for those made" {
+  // There are 8 levels, and 11 checks from 100 trials to 100,000.
+  outcome = poisson_study.run()
+  for row in outcome.rows {
+    expect row.sample.trials == outcome.trials
+    expect row.bounds == row.sample.bounds(0.05 / (2.0 * 8.0 * 11.0))
+  }
+}
+
+test "a level whose chance is at the target uses up the budget, and isn't recommended" {
+  outcome = Study { ..poisson_study, target: true_chance_of_three, budget: 5_000 }.run()
+  expect outcome.trials == 5_000
+  expect outcome.rows[3].sample.trials == 5_000
+  expect outcome.rows[3].bounds.verdict(true_chance_of_three) == :undecided
+  expect findings.recommend(outcome.rows, true_chance_of_three) == 4
+}
+
+test "too few trials don't show a level sufficient, even with no shortage" {
+  study = Study { ..poisson_study, levels: Levels { lowest: 50, highest: 50 }, budget: 10 }
+  expect findings.recommend(study.run().rows, 10) is none
+}
+
+// The hardest case for repeated checks: sampling goes on until chance pushes a range off the truth.
+test "over many seeds, the ranges hold together at least as often as the confidence says" {
+  set_time_limit(120s)
+  var wrong_reports = 0
+  for seed in 0..200 {
+    study = Study {
+      ..poisson_study,
+      target: true_chance_of_three,
+      confidence: 80,
+      budget: 3_200,
+      seed: u64(seed),
+    }
+
+    is_wrong = study.run().rows.any(row => {
+      F64(row.bounds.low) > true_chance(row.levels.highest)
+        or F64(row.bounds.high) < true_chance(row.levels.lowest)
+    })
+
+    if is_wrong { wrong_reports += 1 }
+  }
+
+  expect wrong_reports <= 40
+}
+
+test "the seed decides the outcome" (seed: u64) {
+  study = Study { ..poisson_study, budget: 300, seed }
+  expect study.run() == study.run()
+  expect study.run() != Study { ..study, seed: seed +% 1 }.run()
+}
