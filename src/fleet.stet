@@ -14,6 +14,13 @@ pub type Repair = fixed(Days) | uniform(Window) | exponential(mean: Days)
 
 pub data Window { shortest: Days, longest: Days } where shortest <= longest
 
+pub fn Repair.mean(self) -> F64 {
+  match self {
+    :fixed(days) | :exponential(days) => days
+    :uniform(window) => window.shortest / 2.0 + window.longest / 2.0
+  }
+}
+
 fn Repair.draw(self, edit rng: Rng) -> F64 {
   match self {
     :fixed(days) => days
@@ -43,6 +50,8 @@ pub type Servers = Int where it >= 1, "has to be at least 1"
 pub data Fleet { servers: Servers, failure_rate: F64, repair: Repair, period: Days }
 
 pub fn Fleet.failures_per_day(self) -> F64 { F64(@servers) * @failure_rate / days_in_year }
+
+pub fn Fleet.failures_per_period(self) -> F64 { @failures_per_day() * @period }
 
 // Simulates one period, and returns the fewest spares that would have seen it through.
 pub fn Fleet.spares_needed(self, edit rng: Rng) -> Size {

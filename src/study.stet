@@ -17,6 +17,25 @@ pub data Study {
   seed: u64,
 }
 
+// Returns the levels from 0 up to one whose chance of a shortage is under a tenth of the target.
+// They're chosen before sampling, because the allowed error is shared among them. A poor choice
+// could cost trials, but couldn't make a verdict wrong.
+pub fn default_levels(fleet: Fleet, target: Target) -> Levels {
+  // The chance of a shortage is at most the expected failures, times the chance that one of them
+  // finds every spare in use. So it's enough for that second chance to be exp(-rarity).
+  rarity = (fleet.failures_per_period() / (F64(target) / 100.0 / 10.0)).ln()
+  if rarity <= 0.0 { return Levels { lowest: 0, highest: 0 } }
+
+  // The number in repair is Poisson, with a mean of at most `load`. This is Bernstein's bound on
+  // it.
+  load = fleet.failures_per_day() * min(fleet.repair.mean(), fleet.period)
+  ample = load + (2.0 * load * rarity).sqrt() + rarity / 3.0
+  Levels {
+    lowest: 0,
+    highest: ample.ceil().to_int() else panic("the load is at most the failures"),
+  }
+}
+
 // The rows are those of the last check.
 pub data Outcome { trials: Trials, rows: List<Row> }
 

@@ -1,3 +1,5 @@
+import ./fleet { Repair }
+
 // No repair ends within the period, so the spares needed are the failures, whose mean is 2.
 const poisson_study = Study {
   fleet: Fleet { servers: 10, failure_rate: 0.2, repair: :fixed(365.0), period: 365.0 },
@@ -78,4 +80,18 @@ test "the seed decides the outcome" (seed: u64) {
   study = Study { ..poisson_study, budget: 300, seed }
   expect study.run() == study.run()
   expect study.run() != Study { ..study, seed: seed +% 1 }.run()
+}
+
+test "the default levels reach one that's sufficient" {
+  set_time_limit(120s)
+  servers = each(1, 50, 1_000)
+  repair = each(Repair.fixed(0.0), Repair.fixed(400.0), Repair.exponential(20.0))
+  fleet = Fleet { servers, failure_rate: 0.1, repair, period: 365.0 }
+  study = Study { ..poisson_study, fleet, levels: default_levels(fleet, 10), budget: 400 }
+  expect findings.recommend(study.run().rows, 10) is not none
+}
+
+test "a fleet that hardly ever fails is tried only with no spares" {
+  fleet = Fleet { ..poisson_study.fleet, failure_rate: each(0.0, 1e-6) }
+  expect default_levels(fleet, 1) == Levels { lowest: 0, highest: 0 }
 }
