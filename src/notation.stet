@@ -1,0 +1,91 @@
+// How a planner writes percentages, lengths of time, repair times and stock levels. Units are never
+// optional, since a bare 0.5 could mean 0.5% or 50%.
+import ./chance { Percent }
+import ./fleet { Days, Repair, Window }
+import ./tally { Levels }
+
+// Such as 2.5%.
+pub data Percentage { value: Percent }
+
+pub Percentage is Shown, FromText {
+  misfit = "has to be a percentage with at most 9 decimal places, such as 2.5%"
+
+  fn text(self) -> Text { "{@value.text().without_trailing_zeros()}%" }
+
+  fn read(text: Str) -> Percentage? {
+    Percentage { value: try Percent.read(try text.strip_suffix("%")) }
+  }
+}
+
+table Unit | suffix: Str | days: F64 {
+  hour     | "h"         | 1.0 / 24.0
+  day      | "d"         | 1.0
+  week     | "w"         | 7.0
+  year     | "y"         | fleet.days_in_year
+}
+
+// A length of time, such as 36h or 1.5y.
+pub data Span { days: Days }
+
+pub Span is Shown, FromText {
+  misfit = "has to be a length of time, such as 36h, 90d, 2w or 1.5y"
+
+  fn text(self) -> Text { "{@days}d" }
+
+  fn read(text: Str) -> Span? { Span { days: try read_days(text) } }
+}
+
+fn read_days(text: Str) -> Days? {
+  if text.starts_with("-") { return none }
+  unit = try Unit.all.first_where(each => text.ends_with(each.suffix))
+  count = try text.trim_suffix(unit.suffix).to_float()
+  Days.of(count * unit.days)
+}
+
+// Such as 7d, 3d..10d or exp:7d.
+pub data RepairTimes { repair: Repair }
+
+pub RepairTimes is Shown, FromText {
+  misfit = "has to be a time (7d), a range from short to long (3d..10d) or a mean (exp:7d)"
+
+  fn text(self) -> Text {
+    match @repair {
+      :fixed(days) => "{days}d"
+      :uniform(window) => "{window.shortest}d..{window.longest}d"
+      :exponential(mean) => "exp:{mean}d"
+    }
+  }
+
+  fn read(text: Str) -> RepairTimes? { RepairTimes { repair: try read_repair(text) } }
+}
+
+fn read_repair(text: Str) -> Repair? {
+  if text.strip_prefix("exp:") is some(mean) { return :exponential(try read_days(mean)) }
+  (from, some(to)) = cut_range(text) else return :fixed(try read_days(text))
+  (shortest, longest) = (try read_days(from), try read_days(to))
+  if shortest > longest { return none }
+  :uniform(Window { shortest, longest })
+}
+
+// Such as 8 or 5..12.
+pub data Candidates { levels: Levels }
+
+pub Candidates is Shown, FromText {
+  misfit = "has to be a number of spares (8) or a range from low to high (5..12)"
+
+  fn text(self) -> Text { "{@levels.lowest}..{@levels.highest}" }
+
+  fn read(text: Str) -> Candidates? {
+    (from, to) = cut_range(text)
+    (lowest, highest) = (try read_stock(from), try read_stock(to else from))
+    if lowest > highest { return none }
+    Candidates { levels: Levels { lowest, highest } }
+  }
+}
+
+fn read_stock(text: Str) -> Size? { Size.of(try text.parse_digits(10)) }
+
+// Three dots aren't a range, or 0d...5d would be read as ending at half a day.
+fn cut_range(text: Str) -> (Str, Str?) {
+  if text.contains("...") { (text, none) } else { text.cut_text("..") }
+}
