@@ -1,0 +1,136 @@
+// The report that the planner reads.
+import unicode
+import ./chance { Bounds, Chance, Percent }
+import ./findings { Row }
+import ./fleet { Repair }
+import ./notation { Percentage }
+import ./study { Outcome, Study }
+import ./tally { Levels }
+
+pub fn render(study: Study, outcome: Outcome) -> Text uses nothing {
+  sections = [
+    describe_inputs(study, outcome),
+    level_table(outcome.rows, study.target),
+    conclusion(outcome.rows, study.target),
+  ]
+  sections.join("\n")
+}
+
+fn describe_inputs(study: Study, outcome: Outcome) -> Text {
+  fleet = study.fleet
+  rate = short_number(fleet.failure_rate * 100.0)
+  unicode.format_table(
+    [
+      ["Servers", "{fleet.servers.with_commas()}, with a failure rate of {rate}% a year"],
+      ["Repairs", describe_repair(fleet.repair)],
+      ["Period", describe_days(fleet.period)],
+      ["Target", "at most {Percentage { value: study.target }} chance of a shortage"],
+      ["Confidence", "{Percentage { value: study.confidence }}, for all the ranges together"],
+      ["Seed", "{study.seed}"],
+      ["Trials", "{outcome.trials.with_commas()}, of a budget of {study.budget.with_commas()}"],
+    ],
+    [],
+  )
+}
+
+fn describe_repair(repair: Repair) -> Text {
+  match repair {
+    :fixed(days) => "always {describe_days(days)}"
+    :uniform(window) =>
+      "{short_number(window.shortest)} to {describe_days(window.longest)}, uniform"
+    :exponential(mean) => "{describe_days(mean)} on average, exponential"
+  }
+}
+
+fn describe_days(days: F64) -> Text {
+  if days == 1.0 { "1 day" } else { "{short_number(days)} days" }
+}
+
+fn short_number(number: F64) -> Text { number.to_fixed(Percent.places).without_trailing_zeros() }
+
+fn level_table(rows: [Row], target: Chance) -> Text {
+  places = places_to_show(rows, target)
+  var cells: List<List<Text>> = [["Spares", "Shortages", "Estimate", "Low", "High", "Verdict"]]
+  for row in rows {
+    shown = widen(row.bounds, places)
+    cells.push([
+      describe_levels(row.levels),
+      row.sample.shortages.with_commas(),
+      fixed_percent(rounded(row.sample.share(:half_up), places, :half_up), places),
+      fixed_percent(shown.low, places),
+      fixed_percent(shown.high, places),
+      row.bounds.verdict(target).name,
+    ])
+  }
+
+  unicode.format_table(cells, [:right, :right, :right, :right, :right, :left])
+}
+
+type Places = Int where 2 <= it <= Percent.places
+
+// Returns enough decimal places to show a hundredth of the target, and more if rounding would make
+// a printed range seem to contradict its verdict.
+fn places_to_show(rows: [Row], target: Chance) -> Places {
+  claim every row in rows {
+    widen(row.bounds, result).verdict(target) == row.bounds.verdict(target)
+  }
+
+  for places in 2..Percent.places {
+    if step(places) * 100 <= target.units
+        and rows.all(
+          row => widen(row.bounds, places).verdict(target) == row.bounds.verdict(target)
+        ) {
+      return places
+    }
+  }
+
+  Percent.places
+}
+
+// The size of the last decimal place, in a Percent's units.
+fn step(places: Places) -> Int { (10).pow(Percent.places - places) }
+
+// Rounds both ends outward, so that the printed range is as safe as the exact one.
+fn widen(bounds: Bounds, places: Places) -> Bounds {
+  claim result.low <= bounds.low and bounds.high <= result.high
+
+  Bounds { low: rounded(bounds.low, places, :floor), high: rounded(bounds.high, places, :ceiling) }
+}
+
+fn rounded(chance: Chance, places: Places, rounding: Round) -> Chance {
+  Percent.units(chance.units).round(places, rounding) else panic("a chance is at most 100%")
+}
+
+// The chance has to be rounded to these places already.
+fn fixed_percent(chance: Chance, places: Places) -> Text {
+  digits = chance.text()
+  "{digits[..digits.size - (Percent.places - places)]}%"
+}
+
+fn describe_levels(levels: Levels) -> Text {
+  if levels.lowest == levels.highest {
+    "{levels.lowest}"
+  } else {
+    "{levels.lowest}..{levels.highest}"
+  }
+}
+
+fn conclusion(rows: [Row], target: Chance) -> Text {
+  undecided = rows.filter(row => row.bounds.verdict(target) == :undecided)
+  var text = match findings.recommend(rows, target) {
+    some(stock) if stock > 0 and stock == rows[0].levels.lowest =>
+      "Recommended: {stock.with_noun("spare", "spares")}. Lower levels weren't tried.\n"
+    some(stock) =>
+      "Recommended: {stock.with_noun("spare", "spares")}, the fewest shown to be sufficient.\n"
+    none if undecided.is_empty() =>
+      "No recommendation: every level tried is insufficient. Try higher ones with --spares.\n"
+    none => "No recommendation: no level was shown to be sufficient.\n"
+  }
+
+  if not undecided.is_empty() {
+    levels = undecided.map(row => describe_levels(row.levels)).join(", ")
+    text.add("Undecided: {levels}. The trial budget ran out, and a larger --max-trials may help.\n")
+  }
+
+  text
+}

@@ -1,0 +1,56 @@
+import ./confidence { Sample }
+import ./fleet { Window }
+
+fn row(lowest: Size, highest: Size, shortages: Int, low: Chance, high: Chance) -> Row {
+  Row {
+    levels: Levels { lowest, highest },
+    sample: Sample { shortages, trials: 3_000 },
+    bounds: Bounds { low, high },
+  }
+}
+
+const insufficient = row(0, 2, 3_000, 99.678, 100)
+const undecided = row(3, 3, 29, 0.409, 1.801)
+const sufficient = row(4, 9, 0, 0, 0.321)
+
+test "the table rounds each range outward" {
+  expect level_table([insufficient, undecided, sufficient], 1).lines() == [
+    "Spares  Shortages  Estimate     Low     High  Verdict",
+    "  0..2      3,000   100.00%  99.67%  100.00%  insufficient",
+    "     3         29     0.97%   0.40%    1.81%  undecided",
+    "  4..9          0     0.00%   0.00%    0.33%  sufficient",
+  ]
+}
+
+test "a range close to the target gets the places that show its verdict" {
+  expect level_table([row(3, 3, 60, 1.00004, 3)], 1).lines()[1]
+    == "     3         60  2.00000%  1.00004%  3.00000%  insufficient"
+  expect places_to_show([row(3, 3, 60, 1.000000001, 3)], 1) == 9
+  expect places_to_show([row(3, 3, 0, 0, 1.2341)], 1.2345) == 4
+}
+
+test "a small target gets more places" { expect places_to_show([insufficient], 0.01) == 4 }
+
+test "the conclusion names what's recommended and what's undecided" {
+  expect conclusion([insufficient, undecided, sufficient], 1).lines() == [
+    "Recommended: 4 spares, the fewest shown to be sufficient.",
+    "Undecided: 3. The trial budget ran out, and a larger --max-trials may help.",
+  ]
+  expect conclusion([insufficient, undecided], 1).lines() == [
+    "No recommendation: no level was shown to be sufficient.",
+    "Undecided: 3. The trial budget ran out, and a larger --max-trials may help.",
+  ]
+}
+
+test "the conclusion says when the answer may be outside the levels tried" {
+  expect conclusion([sufficient], 1) == "Recommended: 4 spares. Lower levels weren't tried.\n"
+  expect conclusion([insufficient], 1)
+    == "No recommendation: every level tried is insufficient. Try higher ones with --spares.\n"
+}
+
+test "repair times are given in days, with their distribution" {
+  expect describe_repair(:fixed(1.0)) == "always 1 day"
+  expect describe_repair(:uniform(Window { shortest: 0.5, longest: 14.0 }))
+    == "0.5 to 14 days, uniform"
+  expect describe_repair(:exponential(7.0)) == "7 days on average, exponential"
+}
