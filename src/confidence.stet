@@ -13,7 +13,7 @@ const rounding_margin = 0.01
 
 const certain: Chance = 100
 
-pub type Trials = Int where 1 <= it <= most_trials
+pub type Trials = Int where 1 <= it <= most_trials, "has to be from 1 to a trillion"
 pub data Sample { shortages: Int, trials: Trials } where 0 <= shortages <= trials
 
 // Returns the share of the trials that had a shortage.

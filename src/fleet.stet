@@ -7,6 +7,9 @@ import random { Rng }
 
 pub const days_in_year = 365.0
 
+// With many more failures than this in a period, the gaps between them would be lost to rounding.
+pub const most_failures = 1e12
+
 pub type Days = F64 where it >= 0.0 and it.is_finite()
 
 // How long a failed machine takes to get back to the shelf. Repairs don't wait for each other.
@@ -46,8 +49,10 @@ fn Shelf.replace_machine(edit self, fails_on: F64, returns_on: F64) {
 
 pub type Servers = Int where it >= 1, "has to be at least 1"
 
-// `failure_rate` is the mean number of failures in a year for one running server.
-pub data Fleet { servers: Servers, failure_rate: F64, repair: Repair, period: Days }
+// The mean number of failures in a year for one running server.
+pub type FailureRate = F64 where it >= 0.0
+
+pub data Fleet { servers: Servers, failure_rate: FailureRate, repair: Repair, period: Days }
 
 pub fn Fleet.failures_per_day(self) -> F64 { F64(@servers) * @failure_rate / days_in_year }
 

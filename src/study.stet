@@ -2,7 +2,7 @@
 import ./chance { Chance }
 import ./confidence { Trials }
 import ./findings { Row }
-import ./fleet { Fleet }
+import ./fleet { Fleet, most_failures }
 import ./schedule { Confidence }
 import ./tally { Levels, Tally }
 
@@ -21,6 +21,8 @@ pub data Study {
 // They're chosen before sampling, because the allowed error is shared among them. A poor choice
 // could cost trials, but couldn't make a verdict wrong.
 pub fn default_levels(fleet: Fleet, target: Target) -> Levels {
+  require fleet.failures_per_period() <= most_failures
+
   // The chance of a shortage is at most the expected failures, times the chance that one of them
   // finds every spare in use. So it's enough for that second chance to be exp(-rarity).
   rarity = (fleet.failures_per_period() / (F64(target) / 100.0 / 10.0)).ln()
