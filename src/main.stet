@@ -8,6 +8,9 @@ import ./notation { Candidates, Percentage, RepairTimes, Span }
 import ./report
 import ./study { Study, default_levels }
 
+// Simulating this many failures takes most of a minute on one core.
+const slow_run_failures = 1e9
+
 type Rate = Percentage where it.value >= 0, "can't be negative"
 type Probability = Percentage where 0 < it.value < 100, "has to be above 0% and below 100%"
 type Period = Span where it.days > 0.0, "has to be longer than 0"
@@ -58,8 +61,16 @@ fn read_study() -> Study {
   }
 }
 
+// Nothing else is printed until sampling ends, so a long run could be mistaken for a hang.
+fn warn_if_slow(study: Study) {
+  if F64(study.budget) * study.fleet.failures_per_period() > slow_run_failures {
+    Log.line("spares: a close call could take a while here. A lower --max-trials ends sooner.")
+  }
+}
+
 fn main() -> u8 {
   study = read_study() catch e { return cli.report(e) }
+  warn_if_slow(study)
   outcome = study.run()
   io.with_stdout(add => add(report.render(study, outcome))) catch e {
     return io.report(3, "spares: the report is incomplete: {e}")

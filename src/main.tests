@@ -71,6 +71,15 @@ test "a fleet that never fails needs no spares" with scenarios {
   })
 }
 
+test "a run that could be long says so, outside the report" with scenarios {
+  with_tool(() => {
+    result = run_command("{question} --seed 42 --spares 0 --max-trials 100000000")
+    expect result.stderr
+      == "spares: a close call could take a while here. A lower --max-trials ends sooner.\n"
+    expect result.stdout.starts_with("Servers")
+  })
+}
+
 table Mistake     | arguments: Str       | message: Str {
   no_servers      | "--servers 0"        | "--servers: has to be at least 1"
   negative_rate   | "--failure-rate -1%" | "--failure-rate: can't be negative"
