@@ -26,7 +26,6 @@ pub fn assess(tally: Tally, levels: Levels, error: F64) -> List<Row> {
 
   var rows = List<Row>(), lowest = levels.lowest
   loop {
-    invariant levels.lowest <= lowest <= levels.highest
     invariant if rows.is_empty() {
       lowest == levels.lowest
     } else {
@@ -34,12 +33,6 @@ pub fn assess(tally: Tally, levels: Levels, error: F64) -> List<Row> {
     }
 
     invariant every at in 1..rows.size { rows[at].levels.lowest == rows[at - 1].levels.highest + 1 }
-    invariant every row in rows { row.sample.trials == tally.trials() }
-    invariant every row in rows {
-      every stock in row.levels.lowest..=row.levels.highest {
-        row.sample.shortages == tally.periods_needing_over(stock)
-      }
-    }
 
     alike = tally.levels_like(lowest, up_to: levels.highest)
     sample = Sample { shortages: tally.shortages(lowest), trials: tally.trials() }

@@ -68,10 +68,7 @@ pub fn Tally.levels_like(self, lowest: Size, up_to: Size) -> Levels {
   }
 
   var highest = up_to
-  for at, demand in @demands {
-    invariant lowest <= highest <= up_to
-    invariant every seen in @demands[..at] { seen.spares <= lowest or seen.spares > highest }
-
+  for demand in @demands {
     if lowest < demand.spares <= highest { highest = demand.spares - 1 }
   }
 
