@@ -26,7 +26,7 @@ test "a small budget leaves levels undecided, and they aren't recommended" with 
     10..11          0     0.00%   0.00%    0.78%  sufficient
 
     Recommended: 10 spares, the fewest shown to be sufficient.
-    Undecided: 8, 9. The trial budget ran out, and a larger --max-trials may help.
+    Undecided: 8..9. The trial budget ran out, and a larger --max-trials may help.
 
     """
   with_tool(() => {

@@ -115,8 +115,23 @@ fn describe_levels(levels: Levels) -> Text {
   }
 }
 
+// Neighboring rows are joined into one range.
+fn undecided_levels(rows: [Row], target: Chance) -> List<Levels> {
+  var ranges = List<Levels>()
+  for row in rows {
+    if row.bounds.verdict(target) != :undecided { continue }
+    if edit ranges.last() is some(last) and last.highest + 1 == row.levels.lowest {
+      last.highest = row.levels.highest
+    } else {
+      ranges.push(row.levels)
+    }
+  }
+
+  ranges
+}
+
 fn conclusion(rows: [Row], target: Chance) -> Text {
-  undecided = rows.filter(row => row.bounds.verdict(target) == :undecided)
+  undecided = undecided_levels(rows, target)
   var text = match findings.recommend(rows, target) {
     some(stock) if stock > 0 and stock == rows[0].levels.lowest =>
       "Recommended: {stock.with_noun("spare", "spares")}. Lower levels weren't tried.\n"
@@ -128,7 +143,7 @@ fn conclusion(rows: [Row], target: Chance) -> Text {
   }
 
   if not undecided.is_empty() {
-    levels = undecided.map(row => describe_levels(row.levels)).join(", ")
+    levels = undecided.map(describe_levels).join(", ")
     text.add("Undecided: {levels}. The trial budget ran out, and a larger --max-trials may help.\n")
   }
 

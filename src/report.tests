@@ -42,6 +42,11 @@ test "the conclusion names what's recommended and what's undecided" {
   ]
 }
 
+test "neighboring undecided rows are named as one range" {
+  expect undecided_levels([insufficient, undecided, row(4, 6, 20, 0.2, 1.4)], 1)
+    == [Levels { lowest: 3, highest: 6 }]
+}
+
 test "the conclusion says when the answer may be outside the levels tried" {
   expect conclusion([sufficient], 1) == "Recommended: 4 spares. Lower levels weren't tried.\n"
   expect conclusion([insufficient], 1)
