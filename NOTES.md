@@ -11,3 +11,11 @@
 4. A period counts as a shortage exactly when a failure found no spare on the shelf, with repaired machines going back to stock.
 5. Sampling never goes past my trial budget, and never leaves a level undecided while there's budget left.
 6. The same seed and inputs give me the same report.
+
+## Other rules
+- A machine that comes back at the very moment of a failure can replace it.
+- Levels that ran short in the same periods share one row of the table.
+- Every level's range comes from the last check, so a level that settled early goes on being sampled with the others.
+- A percentage needs its % sign, and has at most 9 decimal places. A target or a confidence has to be above 0% and below 100%, since no number of trials gives certainty.
+- The budget is at most a trillion trials, and a period may have at most a trillion expected failures. Both limits keep float rounding from spoiling the answer.
+- If the whole budget would simulate over a billion failures, a warning goes to standard error first.
