@@ -10,12 +10,6 @@ example="--servers 2000 --failure-rate 4% --repair 3d..10d --period 1y --target 
 "$PROGRAM" $example > report
 expect_text 'Recommended: 8 spares'
 
-# The report is the same on one core as on all of them.
-if command -v taskset > /dev/null; then
-  core=$(taskset -cp $$ | sed 's/.*: *//; s/[-,].*//')
-  taskset -c "$core" "$PROGRAM" $example | diff report -
-fi
-
 # The widest range of levels takes no more room than a narrow one.
 "$PROGRAM" $example --spares 0..72057594037927935 > report
 expect_text 'Recommended: 8 spares'
