@@ -14,6 +14,13 @@ pub type Tally { demands: List<Demand> = [] }
 pub fn Tally.new() -> Tally { Tally {} }
 
 fn Tally.record(edit self, demand: Demand) {
+  claim @periods() == (old self).periods() + demand.periods
+  claim every stock: Int {
+    @periods_needing_over(stock)
+      == (old self).periods_needing_over(stock)
+        + if demand.spares > stock { demand.periods } else { 0 }
+  }
+
   if edit @demands.first_where(each => each.spares == demand.spares) is some(known) {
     known.periods += demand.periods
   } else {
@@ -22,29 +29,92 @@ fn Tally.record(edit self, demand: Demand) {
 }
 
 fn Tally.merge(edit self, other: Tally) {
+  claim @periods() == (old self).periods() + other.periods()
+  claim every stock: Int {
+    @periods_needing_over(stock)
+      == (old self).periods_needing_over(stock) + other.periods_needing_over(stock)
+  }
+
   for demand in other.demands { @record(demand) }
 }
 
-pub fn Tally.trials(self) -> Int { @demands.sum(demand => demand.periods) }
+pub spec fn Tally.periods(self) -> Int { @demands.sum(demand => demand.periods) }
 
-// Simulates more periods, until there have been `trials` in all. Each has its own random stream, so
-// the result doesn't depend on the number of cores, or on where sampling paused.
+pub fn Tally.trials(self) -> Int {
+  claim result == @periods()
+
+  @demands.sum(demand => demand.periods)
+}
+
+// Simulates the period with this number. Each has its own random stream, so its result doesn't
+// depend on the number of cores, or on where sampling paused. It returns an Int because a claim
+// could rely on a Size only if the simulation were proved to end.
+fn simulate_period(fleet: Fleet, seed: u64, number: Int) -> Int {
+  var rng = random.stream(seed, number)
+  fleet.spares_needed(edit rng)
+}
+
+// How many of the seed's periods, from `first` up to `end`, need more spares than this stock.
+pub spec fn short_periods(fleet: Fleet, seed: u64, first: Int, end: Int, stock: Int) -> Int {
+  range_list(first, end).count(number => simulate_period(fleet, seed, number) > stock)
+}
+
+fn Tally.of_periods(fleet: Fleet, seed: u64, first: Int, end: Int) -> Tally {
+  require first <= end
+  claim result.periods() == end - first
+  claim every stock: Int {
+    result.periods_needing_over(stock) == short_periods(fleet, seed, first, end, stock)
+  }
+
+  var tally = Tally {}
+  for number in first..end {
+    invariant tally.periods() == number - first
+    invariant every stock: Int {
+      tally.periods_needing_over(stock) == short_periods(fleet, seed, first, number, stock)
+    }
+
+    tally.record(Demand { spares: simulate_period(fleet, seed, number), periods: 1 })
+  }
+
+  tally
+}
+
+// The periods are shared among the cores in this many batches.
+const batches = 256
+
+fn batch_start(first: Int, end: Int, batch: Int) -> Int { first + (end - first) * batch / batches }
+
+// Simulates the seed's next periods, until there have been `trials` in all.
 pub fn Tally.sample_until(edit self, fleet: Fleet, seed: u64, trials: Int) {
   require trials >= @trials()
+  claim @periods() == trials
+  claim every stock: Int {
+    @periods_needing_over(stock)
+      == (old self).periods_needing_over(stock)
+        + short_periods(fleet, seed, (old self).periods(), trials, stock)
+  }
 
+  // This isn't a `parallel.fold`, since an invariant can't describe a fold's running total.
   done = @trials()
-  @merge(
-    parallel.fold(
-      trials - done,
-      256,
-      Tally {},
-      (edit part, index) => {
-        var rng = random.stream(seed, done + index)
-        part.record(Demand { spares: fleet.spares_needed(edit rng), periods: 1 })
-      },
-      (edit total, take part) => total.merge(part),
+  parts = parallel.filled_by(batches, batch => {
+    Tally.of_periods(
+      fleet,
+      seed,
+      batch_start(done, trials, batch),
+      batch_start(done, trials, batch + 1),
     )
-  )
+  })
+
+  for batch, part in parts {
+    invariant @periods() == batch_start(done, trials, batch)
+    invariant every stock: Int {
+      @periods_needing_over(stock)
+        == (old self).periods_needing_over(stock)
+          + short_periods(fleet, seed, done, @periods(), stock)
+    }
+
+    @merge(part)
+  }
 }
 
 pub spec fn Tally.periods_needing_over(self, stock: Int) -> Int {
