@@ -17,7 +17,8 @@ pub spec fn covers(rows: [Row], levels: Levels) -> Bool {
 // Puts a range on every level. Each end may be wrong with a probability of `error`.
 pub fn assess(tally: Tally, levels: Levels, error: F64) -> List<Row> {
   claim covers(result, levels)
-  claim every row in result { row.sample.trials == tally.trials() }
+  claim every row in result { row.sample.trials == tally.periods() }
+  claim every row in result { row.bounds == row.sample.bounds(error) }
   claim every row in result {
     every stock in row.levels.lowest..=row.levels.highest {
       row.sample.shortages == tally.periods_needing_over(stock)

@@ -28,7 +28,17 @@ pub fn checkpoints(budget: Trials) -> List<Trials> {
 // though the levels share their trials and sampling stops when it sees the answer.
 pub fn error_per_bound(confidence: Confidence, levels: Levels, checks: Int) -> F64 {
   require checks >= 1
+  claim 0.0 < result < 1.0
+
+  // Apart from rounding, the shares of all the ends add up to the error that's allowed.
+  spec ends = 2.0 * F64(levels.highest - levels.lowest + 1) * F64(checks)
+  spec allowed = F64(100 - confidence) / 100.0
+  claim (result * ends - allowed).abs() <= allowed * 1e-14
 
   level_count = levels.highest - levels.lowest + 1
+  prove 1.0 <= F64(level_count) <= 1e17
+  prove 1.0 <= F64(checks) <= 1e19
+  prove 1.0 <= F64((100 - confidence).units) <= 1e11
+  prove 1e-10 <= F64(100 - confidence) <= 101.0
   F64(100 - confidence) / 100.0 / (2.0 * F64(level_count) * F64(checks))
 }

@@ -4,7 +4,7 @@ import ./confidence { Trials }
 import ./findings { Row }
 import ./fleet { Fleet, most_failures }
 import ./schedule { Confidence }
-import ./tally { Levels, Tally }
+import ./tally { Levels, Tally, short_periods }
 
 pub type Target = Chance where 0 < it < 100
 
@@ -45,6 +45,23 @@ pub fn Study.run(self) -> Outcome uses nothing {
   claim findings.covers(result.rows, @levels)
   claim result.trials <= @budget
 
+  // Every row counts the reported trials, which are the seed's first periods.
+  claim every row in result.rows { row.sample.trials == result.trials }
+  claim every row in result.rows {
+    every stock in row.levels.lowest..=row.levels.highest {
+      row.sample.shortages == short_periods(@fleet, @seed, 0, result.trials, stock)
+    }
+  }
+
+  // It stops at a planned check, and every range comes from its own row's counts, with a share of
+  // the error that allows for all the levels and all the planned checks.
+  claim schedule.checkpoints(@budget).has(result.trials)
+  claim every row in result.rows {
+    row.bounds == row.sample.bounds(
+      schedule.error_per_bound(@confidence, @levels, schedule.checkpoints(@budget).size)
+    )
+  }
+
   // A level is left undecided only when the whole budget has been spent.
   claim every row in result.rows {
     if row.bounds.low <= @target < row.bounds.high { result.trials == @budget }
@@ -55,8 +72,16 @@ pub fn Study.run(self) -> Outcome uses nothing {
 
   var tally = Tally()
   for trials in checkpoints {
+    invariant every stock: Int {
+      tally.periods_needing_over(stock) == short_periods(@fleet, @seed, 0, tally.periods(), stock)
+    }
+
     // allow(slow-guard): it runs once for each check, and there are at most 35 of those
     tally.sample_until(@fleet, @seed, trials)
+    prove every stock: Int {
+      tally.periods_needing_over(stock) == short_periods(@fleet, @seed, 0, trials, stock)
+    }
+
     rows = findings.assess(tally, @levels, error)
     if trials == @budget or findings.is_settled(rows, @target) { return Outcome { trials, rows } }
   }
