@@ -27,6 +27,13 @@ pub fn Sample.share(self, rounding: Round) -> Chance {
 pub fn Sample.bounds(self, error: F64) -> Bounds {
   require 0.0 < error < 1.0
 
+  // The range contains the share that was observed.
+  claim result.low.units * @trials <= @shortages * certain.units <= result.high.units * @trials
+
+  // An end stops short of 0 or 100% only at a chance that Chernoff's bound rules out.
+  claim result.low == 0 or @surprise(result.low) >= rounding_margin - error.ln()
+  claim result.high == certain or @surprise(result.high) >= rounding_margin - error.ln()
+
   threshold = rounding_margin - error.ln()
   Bounds {
     low: @first_ruled_out(threshold, start: @share(:floor), end: 0),
@@ -37,8 +44,15 @@ pub fn Sample.bounds(self, error: F64) -> Bounds {
 // Bisects for the first chance past `start`, toward `end`, whose surprise reaches the threshold.
 // Returns `end` if there's none.
 fn Sample.first_ruled_out(self, threshold: F64, start: Chance, end: Chance) -> Chance {
+  claim min(start, end) <= result <= max(start, end)
+  claim result == end or @surprise(result) >= threshold
+
   var plausible = start, ruled_out = end
   while (ruled_out.units - plausible.units).abs() > 1 {
+    invariant min(start, end) <= plausible <= max(start, end)
+    invariant min(start, end) <= ruled_out <= max(start, end)
+    invariant ruled_out == end or @surprise(ruled_out) >= threshold
+
     middle = Percent.units((plausible.units + ruled_out.units) / 2)
     if @surprise(middle) >= threshold { ruled_out = middle } else { plausible = middle }
   }
