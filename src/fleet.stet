@@ -4,6 +4,7 @@
 // the same steady rate. One period therefore answers for every stock level at once: it has a
 // shortage just when the stock is less than the most machines that were in repair at one time.
 import random { Rng }
+import ./shelf { Failure, Shelf, runs_short }
 
 pub const days_in_year = 365.0
 
@@ -34,19 +35,6 @@ fn Repair.draw(self, edit rng: Rng) -> F64 {
 
 fn unit_exponential(edit rng: Rng) -> F64 { -(1.0 - rng.float()).ln() }
 
-// The spares that a period has needed so far. For each, it holds the day on which the machine that
-// it replaced gets back to the shelf. That day may have passed.
-type Shelf { return_days: Heap<F64> = Heap() }
-
-// Replaces a machine that fails, with a repaired one if any is back, and else with one more spare.
-fn Shelf.replace_machine(edit self, fails_on: F64, returns_on: F64) {
-  if @return_days.peek() is some(earliest) and earliest <= fails_on {
-    @return_days.replace_first(returns_on, (a, b) => a < b)
-  } else {
-    @return_days.push(returns_on, (a, b) => a < b)
-  }
-}
-
 pub type Servers = Int where it >= 1, "has to be at least 1"
 
 // The mean number of failures in a year for one running server.
@@ -58,15 +46,37 @@ pub fn Fleet.failures_per_day(self) -> F64 { F64(@servers) * @failure_rate / day
 
 pub fn Fleet.failures_per_period(self) -> F64 { @failures_per_day() * @period }
 
+// Draws the failure that comes next after this day. Returns none if the period ends first.
+fn Fleet.next_failure(self, today: F64, edit rng: Rng) -> Failure? {
+  claim if result is some(failure) { failure.day < @period }
+
+  rate = @failures_per_day()
+  if rate == 0.0 { return none }
+
+  day = today + unit_exponential(edit rng) / rate
+  if day >= @period { return none }
+  Failure { day, returns_on: day + @repair.draw(edit rng) }
+}
+
 // Simulates one period, and returns the fewest spares that would have seen it through.
 pub fn Fleet.spares_needed(self, edit rng: Rng) -> Size {
-  rate = @failures_per_day()
-  if rate == 0.0 { return 0 }
+  // A stock is less than the result exactly when one of the failures finds its shelf empty.
+  claim every stock: Size { runs_short(stock, drawn_failures()) == (stock < result) }
 
-  var shelf = Shelf {}, today = 0.0
-  loop {
-    today += unit_exponential(edit rng) / rate
-    if today >= @period { return shelf.return_days.size }
-    shelf.replace_machine(today, today + @repair.draw(edit rng))
+  // It doesn't stop before the period ends.
+  claim last Fleet.next_failure returned none
+
+  var shelf = Shelf()
+  while @next_failure(shelf.today, edit rng) is some(failure) {
+    invariant identical(shelf.failures, drawn_failures())
+
+    shelf.replace_machine(failure)
   }
+
+  shelf.spares_needed()
+}
+
+// The failures that the call has drawn so far, in order.
+spec fn drawn_failures() -> [Failure] {
+  Fleet.next_failure.calls.filter_map(call => call.result else none)
 }

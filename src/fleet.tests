@@ -1,39 +1,5 @@
 import random
 
-data Failure { day: F64, returns_on: F64 }
-
-// The spec's words, for one stock level: a failure takes a spare, and a repair puts one back.
-fn has_shortage(stock: Int, failures: [Failure]) -> Bool {
-  var on_shelf = stock, away = List<F64>()
-  for failure in failures {
-    on_shelf += away.count(day => day <= failure.day)
-    away.retain(day => day > failure.day)
-    if on_shelf == 0 { return true }
-    on_shelf -= 1
-    away.push(failure.returns_on)
-  }
-
-  false
-}
-
-// Whole days from a short range, so that failures and returns often tie.
-type FewDays = Int where 0 <= it <= 6
-
-test "a stock runs short just when it's less than the spares needed" (
-  steps: List<(FewDays, FewDays)>,
-) {
-  var shelf = Shelf {}, failures = List<Failure>(), day = 0.0
-  for (gap, repair) in steps {
-    day += F64(gap / 2)
-    failures.push(Failure { day, returns_on: day + F64(repair) })
-    shelf.replace_machine(day, day + F64(repair))
-  }
-
-  for stock in 0..=steps.size {
-    expect has_shortage(stock, failures) == (stock < shelf.return_days.size)
-  }
-}
-
 // This has 4 failures in a period, on average.
 fn small_fleet(repair: Repair) -> Fleet {
   Fleet { servers: 73, failure_rate: 0.2, repair, period: 100.0 }
@@ -107,4 +73,19 @@ test "a fleet that never fails needs no spares" (seed: Int) {
 test "even instant repairs need one spare" {
   var rng = random.new(1)
   expect Fleet { ..small_fleet(:fixed(0.0)), servers: 10_000 }.spares_needed(edit rng) == 1
+}
+
+// Shelf and Failure check the order of days as the program runs, so an infinity mustn't upset them.
+test "the longest repairs are like any that outlast the period" (seed: u64) {
+  longest = F64.max_value()
+  repair = each(
+    Repair.fixed(longest),
+    Repair.uniform(Window { shortest: 100.0, longest }),
+    Repair.exponential(longest),
+  )
+
+  var rng = random.new(seed)
+
+  // There are 400 failures on average, with a standard deviation of 20.
+  expect 200 < Fleet { ..small_fleet(repair), servers: 7_300 }.spares_needed(edit rng) < 600
 }
