@@ -65,6 +65,78 @@ test "uniform repairs are spread evenly over their window" {
   }
 }
 
+test "with uniform repairs, one spare is enough if each repair ends before the next failure" {
+  (shortest, longest) = each((3.0, 10.0), (0.0, 11.0))
+
+  // If the first n - 1 repairs take up a share s of the period, n failures miss them all with a
+  // chance of (1 - s)^n. moments[n] is the mean of that, and each pass adds one more repair to s.
+  // Ten failures are as many as surely fit, and the later terms add up to under 0.00001.
+  var moments = List.filled(11, 1.0), spaced_out = poisson(4.0, 0)
+  for count in 1..=10 {
+    spaced_out += poisson(4.0, count) * moments[count]
+    moments = moments_of_sum(moments, low: -longest / 100.0, high: -shortest / 100.0)
+  }
+
+  expect_chance(small_fleet(:uniform(Window { shortest, longest })), 1, 1.0 - spaced_out)
+}
+
+// Given the mean of each power of x, returns those of x + u, where u is uniform from low to high.
+fn moments_of_sum(moments: [F64], low: F64, high: F64) -> List<F64> {
+  List.filled_by(moments.size, power => {
+    var total = 0.0, ways = 1.0
+    for k in 0..=power {
+      uniform_moment = (high.powi(k + 1) - low.powi(k + 1)) / (F64(k + 1) * (high - low))
+      total += ways * uniform_moment * moments[power - k]
+      ways *= F64(power - k) / F64(k + 1)
+    }
+
+    total
+  })
+}
+
+// Simulates a year of the README's fleet by another method, with none of the real code. It scatters
+// the failures over the year, and returns the most machines that were away at once.
+fn most_away_in_example(failures: Int, edit rng: Rng) -> Int {
+  var changes = List<(F64, Int)>()
+  for _ in 0..failures {
+    day = 365.0 * rng.float()
+    changes.push((day, 1))
+    changes.push((day + F64(rng.between(3_000, 10_000)) / 1_000.0, -1))
+  }
+
+  changes.sort_by(change => change.0)
+  var away = 0, most = 0
+  for (_, change) in changes {
+    away += change
+    most = max(most, away)
+  }
+
+  most
+}
+
+test "with uniform repairs, the README's fleet agrees with an independent simulation" {
+  set_time_limit(120s)
+  periods = 20_000
+  repair = Repair.uniform(Window { shortest: 3.0, longest: 10.0 })
+  fleet = Fleet { servers: 2_000, failure_rate: 0.04, repair, period: 365.0 }
+  failure_counts = List.filled_by(150, count => poisson(80.0, count))
+
+  var rng = random.new(1)
+  simulated = List.filled_by(periods, _ => fleet.spares_needed(edit rng))
+  modeled = List.filled_by(periods, _ => {
+    failures = rng.weighted(failure_counts) else panic("the weights are positive")
+    most_away_in_example(failures, edit rng)
+  })
+
+  // The two shares have to be within four standard errors of each other.
+  for stock in 0..12 {
+    actual = F64(simulated.count(needed => needed > stock)) / F64(periods)
+    expected = F64(modeled.count(away => away > stock)) / F64(periods)
+    pooled = (actual + expected) / 2.0
+    expect (actual - expected).abs() <= 4.0 * (2.0 * pooled * (1.0 - pooled) / F64(periods)).sqrt()
+  }
+}
+
 test "a fleet that never fails needs no spares" (seed: Int) {
   var rng = random.new(seed)
   expect Fleet { ..small_fleet(:fixed(5.0)), failure_rate: 0.0 }.spares_needed(edit rng) == 0
