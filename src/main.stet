@@ -69,6 +69,22 @@ fn warn_if_slow(study: Study) {
 }
 
 fn main() -> u8 {
+  // It runs the study that was asked for.
+  claim before Study.run(study) { last read_study returned asked and identical(study, asked) }
+  claim after read_study() returned _ { Study.run called }
+  claim (result == 3) == (io.with_stdout failed _)
+
+  // Unless output was lost, it prints the report of the study that it ran, and exits with 0 just
+  // when that study has a sufficient level.
+  claim every Study.run(study) returned outcome {
+    result == 3 or io.printed() == report.render(study, outcome).bytes
+  }
+
+  claim every Study.run(study) returned outcome {
+    result == 3
+      or result == if any row in outcome.rows { row.bounds.high <= study.target } { 0 } else { 1 }
+  }
+
   study = read_study() catch e { return cli.report(e) }
   warn_if_slow(study)
   outcome = study.run()

@@ -8,6 +8,8 @@ import ./study { Outcome, Study }
 import ./tally { Levels }
 
 pub fn render(study: Study, outcome: Outcome) -> Text uses nothing {
+  claim result.ends_with(conclusion(outcome.rows, study.target))
+
   sections = [
     describe_inputs(study, outcome),
     level_table(outcome.rows, study.target),
@@ -117,8 +119,20 @@ fn describe_levels(levels: Levels) -> Text {
 
 // Neighboring rows are joined into one range.
 fn undecided_levels(rows: [Row], target: Chance) -> List<Levels> {
+  claim every stock: Int {
+    (any levels in result { levels.includes(stock) }) == any row in rows {
+      row.levels.includes(stock) and row.bounds.low <= target < row.bounds.high
+    }
+  }
+
   var ranges = List<Levels>()
-  for row in rows {
+  for at, row in rows {
+    invariant every stock: Int {
+      (any levels in ranges { levels.includes(stock) }) == any seen in rows[..at] {
+        seen.levels.includes(stock) and seen.bounds.low <= target < seen.bounds.high
+      }
+    }
+
     if row.bounds.verdict(target) != :undecided { continue }
     if edit ranges.last() is some(last) and last.highest + 1 == row.levels.lowest {
       last.highest = row.levels.highest
@@ -131,6 +145,15 @@ fn undecided_levels(rows: [Row], target: Chance) -> List<Levels> {
 }
 
 fn conclusion(rows: [Row], target: Chance) -> Text {
+  claim match findings.recommend(rows, target) {
+    some(stock) => result.starts_with("Recommended: {stock.with_commas()} spare")
+    none => result.starts_with("No recommendation: ")
+  }
+
+  claim if not undecided_levels(rows, target).is_empty() {
+    result.ends_with(undecided_line(undecided_levels(rows, target)))
+  }
+
   undecided = undecided_levels(rows, target)
   var text = match findings.recommend(rows, target) {
     some(stock) if stock > 0 and stock == rows[0].levels.lowest =>
@@ -142,10 +165,11 @@ fn conclusion(rows: [Row], target: Chance) -> Text {
     none => "No recommendation: no level was shown to be sufficient.\n"
   }
 
-  if not undecided.is_empty() {
-    levels = undecided.map(describe_levels).join(", ")
-    text.add("Undecided: {levels}. The trial budget ran out, and a larger --max-trials may help.\n")
-  }
-
+  if not undecided.is_empty() { text.add(undecided_line(undecided)) }
   text
+}
+
+fn undecided_line(undecided: [Levels]) -> Text {
+  levels = undecided.map(describe_levels).join(", ")
+  "Undecided: {levels}. The trial budget ran out, and a larger --max-trials may help.\n"
 }

@@ -6,6 +6,8 @@ import ./fleet { Fleet }
 // Consecutive stock levels, including both ends.
 pub data Levels { lowest: Size, highest: Size } where lowest <= highest
 
+pub spec fn Levels.includes(self, stock: Int) -> Bool { @lowest <= stock <= @highest }
+
 // `periods` of the simulated periods needed exactly this many spares.
 data Demand { spares: Size, periods: Size }
 
