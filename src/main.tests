@@ -1,5 +1,6 @@
 // These tests run the real main on a simulated machine.
 import server/scenarios { CommandResult, run_command }
+import ./reader
 
 fn with_tool(scene: fn()) { scenarios.run(main, autostart: false, scene) }
 
@@ -44,6 +45,37 @@ test "with no sufficient level, it recommends nothing and exits with 1" with sce
     unsure = run_command("{question} --seed 42 --max-trials 1 --spares 20")
     expect unsure.exit_code == 1
     expect unsure.stdout.contains("No recommendation: no level was shown to be sufficient.")
+  })
+}
+
+// These are small enough to give every kind of conclusion for `question`, whose answer is near 8.
+data Variation {
+  target: Int where 1 <= it <= 99,
+  confidence: Int where 1 <= it <= 99,
+  lowest: Int where 0 <= it <= 10,
+  more: Int where 0 <= it <= 8,
+  budget: Int where 1 <= it <= 500,
+  seed: u64,
+}
+
+test "the verdicts, the conclusion and the exit code agree" (asked: Variation) with scenarios {
+  with_tool(() => {
+    goal = "--target {asked.target}% --confidence {asked.confidence}%"
+    levels = "--spares {asked.lowest}..{asked.lowest + asked.more}"
+    sampling = "--max-trials {asked.budget} --seed {asked.seed}"
+    result = run_command("{question} {goal} {levels} {sampling}")
+    report = result.stdout
+
+    reader.expect_consistent(report)
+    expect report.contains("at most {asked.target}% chance")
+    expect report.contains("Confidence  {asked.confidence}%,")
+    expect reader.printed_levels(report).map(level => level.stock)
+      == List.filled_by(asked.more + 1, at => asked.lowest + at)
+    expect result.exit_code
+      == if reader.levels_called(report, "sufficient").is_empty() { 1 } else { 0 }
+    if report.contains("Undecided: ") {
+      expect report.contains("Trials      {asked.budget}, of a budget of {asked.budget}\n")
+    }
   })
 }
 

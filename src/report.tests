@@ -1,5 +1,7 @@
 import ./confidence { Sample }
-import ./fleet { Window }
+import ./fleet { Fleet, Window }
+import ./reader
+import ./study { Target }
 
 fn row(lowest: Size, highest: Size, shortages: Int, low: Chance, high: Chance) -> Row {
   Row {
@@ -58,4 +60,45 @@ test "repair times are given in days, with their distribution" {
   expect describe_repair(:uniform(Window { shortest: 0.5, longest: 14.0 }))
     == "0.5 to 14 days, uniform"
   expect describe_repair(:exponential(7.0)) == "7 days on average, exponential"
+}
+
+// An end of a range is this far from the target, so that it often ties or is rounded across it.
+data Offset { digit: Int where -2 <= it <= 2, zeros: Int where 0 <= it <= 10 }
+data RowShape { levels: Int where 1 <= it <= 3, ends: (Offset, Offset) }
+
+fn Offset.from(self, target: Target) -> Chance {
+  (target + Percent.units(@digit * (10).pow(@zeros))).clamp(0, 100)
+}
+
+test "a report agrees with itself, with verdicts in any order and ranges close to the target" (
+  target: Target,
+  lowest: u16,
+  first: RowShape,
+  others: List<RowShape>,
+) {
+  trials = 100_000_000_000  // With this many, each shortage is one of a Percent's units.
+  var rows = List<Row>(), next = Int(lowest)
+  for shape in [first] + others {
+    (one, other) = (shape.ends.0.from(target), shape.ends.1.from(target))
+    rows.push(Row {
+      levels: Levels { lowest: next, highest: next + shape.levels - 1 },
+      sample: Sample { shortages: one.units, trials },
+      bounds: Bounds { low: min(one, other), high: max(one, other) },
+    })
+
+    next += shape.levels
+  }
+
+  fleet = Fleet { servers: 1, failure_rate: 0.1, repair: :fixed(1.0), period: 1.0 }
+  levels = Levels { lowest: Int(lowest), highest: next - 1 }
+  study = Study { fleet, levels, target, confidence: 95, budget: trials, seed: 1 }
+  report = render(study, Outcome { trials, rows })
+  reader.expect_consistent(report)
+
+  printed = reader.printed_levels(report)
+  expect printed.map(level => level.stock) == List.filled_by(next - lowest, at => lowest + at)
+  for each in rows {
+    level = printed[each.levels.lowest - lowest]
+    expect level.low <= each.bounds.low and each.bounds.high <= level.high
+  }
 }

@@ -10,6 +10,12 @@ example="--servers 2000 --failure-rate 4% --repair 3d..10d --period 1y --target 
 "$PROGRAM" $example > report
 expect_text 'Recommended: 8 spares'
 
+# If the report can't be written, the exit code mustn't say that a level was recommended.
+code=0
+"$PROGRAM" $example 1< /dev/null 2> report || code=$?
+[ "$code" -eq 3 ] || { echo "expected exit code 3 for lost output, but got $code"; exit 1; }
+expect_text 'the report is incomplete'
+
 # The widest range of levels takes no more room than a narrow one.
 "$PROGRAM" $example --spares 0..72057594037927935 > report
 expect_text 'Recommended: 8 spares'
