@@ -62,6 +62,10 @@ pub fn Study.run(self) -> Outcome uses nothing {
     )
   }
 
+  // Sampling never goes past the budget, or on from a check that settled every level.
+  claim before Tally.sample_until(trials: total) { total <= @budget }
+  claim before Tally.sample_until() { not (findings.is_settled returned true) }
+
   // A level is left undecided only when the whole budget has been spent.
   claim every row in result.rows {
     if row.bounds.low <= @target < row.bounds.high { result.trials == @budget }
