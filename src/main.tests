@@ -96,9 +96,17 @@ test "a run without a seed prints one that repeats it" with scenarios {
   })
 }
 
+test "each run without a seed draws its own" with scenarios {
+  with_tool(() => {
+    first = run_command("{question} --max-trials 1")
+    expect run_command("{question} --max-trials 1").stdout != first.stdout
+  })
+}
+
 test "a fleet that never fails needs no spares" with scenarios {
   with_tool(() => {
     result = run_command("{question} --failure-rate 0%")
+    expect result.exit_code == 0
     expect result.stdout.ends_with("Recommended: 0 spares, the fewest shown to be sufficient.\n")
   })
 }
