@@ -51,7 +51,6 @@ fn Sample.first_ruled_out(self, threshold: F64, start: Chance, end: Chance) -> C
   while (ruled_out.units - plausible.units).abs() > 1 {
     invariant min(start, end) <= plausible <= max(start, end)
     invariant min(start, end) <= ruled_out <= max(start, end)
-    invariant ruled_out == end or @surprise(ruled_out) >= threshold
 
     middle = Percent.units((plausible.units + ruled_out.units) / 2)
     if @surprise(middle) >= threshold { ruled_out = middle } else { plausible = middle }

@@ -63,7 +63,7 @@ pub fn Fleet.spares_needed(self, edit rng: Rng) -> Size {
   // A stock is less than the result exactly when one of the failures finds its shelf empty.
   claim every stock: Size { runs_short(stock, drawn_failures()) == (stock < result) }
 
-  // It doesn't stop before the period ends.
+  // It draws failures until there are no more.
   claim last Fleet.next_failure returned none
 
   var shelf = Shelf()

@@ -126,13 +126,7 @@ fn undecided_levels(rows: [Row], target: Chance) -> List<Levels> {
   }
 
   var ranges = List<Levels>()
-  for at, row in rows {
-    invariant every stock: Int {
-      (any levels in ranges { levels.includes(stock) }) == any seen in rows[..at] {
-        seen.levels.includes(stock) and seen.bounds.low <= target < seen.bounds.high
-      }
-    }
-
+  for row in rows {
     if row.bounds.verdict(target) != :undecided { continue }
     if edit ranges.last() is some(last) and last.highest + 1 == row.levels.lowest {
       last.highest = row.levels.highest

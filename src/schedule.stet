@@ -37,8 +37,5 @@ pub fn error_per_bound(confidence: Confidence, levels: Levels, checks: Int) -> F
 
   level_count = levels.highest - levels.lowest + 1
   prove 1.0 <= F64(level_count) <= 1e17
-  prove 1.0 <= F64(checks) <= 1e19
-  prove 1.0 <= F64((100 - confidence).units) <= 1e11
-  prove 1e-10 <= F64(100 - confidence) <= 101.0
   F64(100 - confidence) / 100.0 / (2.0 * F64(level_count) * F64(checks))
 }

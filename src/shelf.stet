@@ -24,7 +24,7 @@ pub type Shelf {
   // The heap's size is the fewest spares that wouldn't have run short.
   claim every stock: Size { runs_short(stock, @failures) == (stock < @return_days.size) }
 
-  // From today on, the heap has just the machines that are away, besides some that are back.
+  // From today on, the days in the heap that are still to come count the machines in repair.
   claim every day: F64 {
     if day >= @today {
       @return_days.items().count(back => back > day) == -on_shelf(0, @failures, day)
@@ -53,6 +53,8 @@ pub fn Shelf.replace_machine(edit self, failure: Failure) {
 
   spec before = @return_days.items()
   spec away = before.count(back => back > failure.day)
+
+  // `away` machines are in repair, and the heap grows just when they account for every spare.
   prove away == -on_shelf(0, @failures, failure.day)
   proof heap_root_is_minimum(before, (a, b) => a < b)
   if @return_days.peek() is some(earliest) and earliest <= failure.day {
@@ -86,6 +88,4 @@ pub fn Shelf.replace_machine(edit self, failure: Failure) {
 proof fn one_more_failure(stock: Int, earlier: [Failure], failure: Failure) {
   claim runs_short(stock, earlier + [failure])
     == (runs_short(stock, earlier) or on_shelf(stock, earlier, failure.day) <= 0)
-
-  prove every at in 0..=earlier.size { identical((earlier + [failure])[..at], earlier[..at]) }
 }

@@ -70,7 +70,6 @@ fn Tally.of_periods(fleet: Fleet, seed: u64, first: Int, end: Int) -> Tally {
 
   var tally = Tally {}
   for number in first..end {
-    invariant tally.periods() == number - first
     invariant every stock: Int {
       tally.periods_needing_over(stock) == short_periods(fleet, seed, first, number, stock)
     }
