@@ -41,7 +41,7 @@ Without `--max-trials 1000`, it settles every level after 25,600 trials, and rec
 | `--max-trials N` | Optional. The most periods to simulate, 1,000,000 by default. |
 | `--seed N` | Optional. Without it, a fresh seed is drawn and printed. |
 
-It exits with 0 if it recommends a level, 1 if it doesn't, 2 for a wrong option, and 3 if the report couldn't be written.
+It exits with 0 if it recommends a level, 1 if it doesn't, 2 for a wrong option, and 3 if the report couldn't be written. A closed pipe ends it with the usual 141.
 
 The time goes by the number of simulated failures. On four cores, a million trials of 100,000 servers at the rates above take about 40 seconds. Each core needs 8 bytes for each machine that's in repair at once.
 
@@ -50,17 +50,26 @@ The time goes by the number of simulated failures. On four cores, a million tria
 - **The ranges** are Chernoff bounds, which hold for any number of trials. They're checked after 100 trials, at each doubling, and at the budget. The allowed error is divided evenly among both ends of every level's range at every one of those checks. That covers one run, so don't try seeds until you like the answer.
 
 ## What's proved, and what's only tested
-Proved, for every input:
-- A range is judged sufficient just when its top is at or below the target, and insufficient just when its bottom is above it. So a verdict is never wrong if the range contains the true chance.
-- The level that's picked is the smallest one whose range is sufficient, and one is picked whenever there is one.
-- Every candidate level is in exactly one row, whose shortages are the tallied periods that needed more spares than that level.
-- The reported number of trials is within the budget, and is the whole budget if any level is undecided. That this many periods were simulated and tallied is only tested.
-- Rounding a range for the table never narrows it, or moves it across the target.
+The proofs hold for every input, on runs that finish. That a run finishes, and doesn't panic, is only tested.
+
+| Proved | Where the proof stops |
+|-|-|
+| A simulated period counts as a shortage for a stock exactly when one of its failures finds the shelf empty, with repaired machines going back to stock. | That the failures and repairs are drawn at the right rates, and up to the period's end, is only tested. |
+| Every candidate level is in exactly one row. The row counts each of the reported trials once, and its shortages are those in which that level ran short. | That each trial has its own random stream is only tested. |
+| A row's range is worked out from its own counts and its share of the error. The shares for both ends, all levels and all planned checks add up to what the confidence allows, to within float rounding. Sampling only stops at a planned check. | That the ranges therefore keep their confidence rests on textbook inequalities, and is only tested. |
+| A range contains the observed share. Each end is 0, 100% or a chance that the program's Chernoff formula rules out. | That formula, and that a range isn't needlessly wide, are only tested. |
+| A range is judged sufficient just when its top is at or below the target, and insufficient just when its bottom is above it. So a verdict is never wrong if the range contains the true chance. Rounding a range for the table never narrows it, or moves it across the target. | Writing the ranges and verdicts into the table is only tested. |
+| Sampling never goes past the budget, or on from a check that settled every level. If a level is undecided, the whole budget was simulated. | The "Trials" line, like the rest of the heading, is only tested. |
+| The "Recommended" line names the smallest level whose range is sufficient. If there's none, it says "No recommendation". | The rest of that line is only tested. |
+| If any level is undecided, the report ends with an "Undecided" line that's made from exactly those levels. | How that line spells the levels, and that it's absent otherwise, are only tested. |
+| The command runs the study that it read from the options. It exits with 3 if writing fails. Otherwise it prints that study's report, and exits with 0 if a level is sufficient, and with 1 if none is. | Reading the options and choosing the default levels are only tested. |
 
 Checked by the compiler: the simulation and the report can't read a clock, a file or any randomness but the seed.
 
-Only tested:
-- That the ranges keep their confidence. Each end's error is checked against exact binomial sums, the shares of the error are added up, and whole studies are run on many seeds against a known answer. The inequalities themselves are taken from the textbook.
-- That a simulated period is right. It's compared with a literal shelf, and with exact chances for fixed and exponential repairs.
-- That a seed gives the same report, on one core or many.
-- Reading the options, choosing the default levels, and turning the findings into text.
+Checked at run time, for every failure: it comes no earlier than the one before it, and its repair doesn't end before it. The proof about the shelf relies on these.
+
+How the rest is tested:
+- **Confidence.** Each end's error is checked against exact binomial sums, and whole studies are run on many seeds against a known answer.
+- **A simulated period** is compared with exact chances for fixed, uniform and exponential repairs. The example's fleet is also compared, at each of its levels, with a simulation that works another way.
+- **The printed report** is read back for generated questions and generated rows. Its verdicts are checked against its own ranges, and its last lines and the exit code against those verdicts.
+- **A seed gives the same report** on one core as on several, by test/cores.sh. On a machine with one core, that script says that it was skipped.
