@@ -128,6 +128,7 @@ table Mistake     | arguments: Str       | message: Str {
   certainty       | "--confidence 100%"  | "--confidence: has to be above 0% and below 100%"
   no_trials       | "--max-trials 0"     | "--max-trials: has to be from 1 to a trillion"
   endless_period  | "--period 1e300y"    | "over a trillion failures in one period are too many to simulate"
+  lost_repair     | "--repair 2e-14d"    | "a repair under a trillionth of the period is too short to simulate"
   bare_target     | "--target 0.5"       | "--target has to be a percentage with at most 9 decimal places, such as 2.5%"
   backward_levels | "--spares 4..2"      | "--spares has to be a number of spares (8) or a range from low to high (5..12)"
 }
