@@ -46,6 +46,24 @@ pub fn Fleet.failures_per_day(self) -> F64 { F64(@servers) * @failure_rate / day
 
 pub fn Fleet.failures_per_period(self) -> F64 { @failures_per_day() * @period }
 
+// Whether a mean repair, and a mean gap between failures, both survive being added to the day.
+pub spec fn Fleet.keeps_time(self) -> Bool {
+  rate = @failures_per_day()
+  @clock_keeps(@repair.mean()) and if is_ordinary(rate) { @clock_keeps(1.0 / rate) }
+}
+
+// Whether adding this length to any day of the period moves it on by that, to within a thousandth.
+spec fn Fleet.clock_keeps(self, length: F64) -> Bool {
+  every day: F64 {
+    if is_ordinary(@period) and is_ordinary(length) and 0.0 <= day <= @period {
+      ((day + length) - day - length).abs() <= length / 1_000.0
+    }
+  }
+}
+
+// The prover can't follow rounding near the ends of a float's range.
+spec fn is_ordinary(number: F64) -> Bool { 1e-25 <= number <= 1e25 }
+
 // Draws the failure that comes next after this day. Returns none if the period ends first.
 fn Fleet.next_failure(self, today: F64, edit rng: Rng) -> Failure? {
   claim if result is some(failure) { failure.day < @period }

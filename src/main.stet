@@ -74,6 +74,9 @@ fn main() -> u8 {
   claim after read_study() returned _ { Study.run called }
   claim (result == 3) == (io.with_stdout failed _)
 
+  // It never simulates a fleet whose repairs, or gaps between failures, would be lost to rounding.
+  claim before Study.run(study) { study.fleet.keeps_time() }
+
   // Unless output was lost, it prints the report of the study that it ran, and exits with 0 just
   // when that study has a sufficient level.
   claim every Study.run(study) returned outcome {
