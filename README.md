@@ -55,6 +55,7 @@ The proofs hold for every input, on runs that finish. That a run finishes, and d
 | Proved | Where the proof stops |
 |-|-|
 | A simulated period counts as a shortage for a stock exactly when one of its failures finds the shelf empty, with repaired machines going back to stock. | That the failures and repairs are drawn at the right rates, and up to the period's end, is only tested. |
+| The command never simulates a fleet whose mean repair, or mean gap between failures, would be changed by over a thousandth when it's added to a day of the period. It refuses such a question. | This covers lengths of time from 1e-25 to 1e25 days. That other questions are accepted is only tested. |
 | Every candidate level is in exactly one row. The row counts each of the reported trials once, and its shortages are those in which that level ran short. | That each trial has its own random stream is only tested. |
 | A row's range is worked out from its own counts and its share of the error. The shares for both ends, all levels and all planned checks add up to what the confidence allows, to within float rounding. Sampling only stops at a planned check. | That the ranges therefore keep their confidence rests on textbook inequalities, and is only tested. |
 | A range contains the observed share. Each end is 0, 100% or a chance that the program's Chernoff formula rules out. | That formula, and that a range isn't needlessly wide, are only tested. |

@@ -11,6 +11,9 @@ pub const days_in_year = 365.0
 // With many more failures than this in a period, the gaps between them would be lost to rounding.
 pub const most_failures = 1e12
 
+// In a period that's many more repairs long than this, the repairs would be lost to rounding.
+pub const most_repair_lengths = 1e12
+
 pub type Days = F64 where it >= 0.0 and it.is_finite()
 
 // How long a failed machine takes to get back to the shelf. Repairs don't wait for each other.
@@ -63,6 +66,19 @@ spec fn Fleet.clock_keeps(self, length: F64) -> Bool {
 
 // The prover can't follow rounding near the ends of a float's range.
 spec fn is_ordinary(number: F64) -> Bool { 1e-25 <= number <= 1e25 }
+
+pub proof fn limits_keep_time(fleet: Fleet) {
+  require not (fleet.failures_per_period() > most_failures)
+  require not (0.0 < fleet.repair.mean() < fleet.period / most_repair_lengths)
+  claim fleet.keeps_time()
+
+  rate = fleet.failures_per_day()
+  prove fleet.clock_keeps(fleet.repair.mean())
+  if is_ordinary(rate) and is_ordinary(fleet.period) {
+    prove fleet.period <= (1.0 / rate) * 1.01e12
+    prove fleet.clock_keeps(1.0 / rate)
+  }
+}
 
 // Draws the failure that comes next after this day. Returns none if the period ends first.
 fn Fleet.next_failure(self, today: F64, edit rng: Rng) -> Failure? {

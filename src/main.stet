@@ -3,7 +3,7 @@ import cli
 import io
 import ./confidence { Trials }
 import ./findings
-import ./fleet { Fleet, Servers, most_failures }
+import ./fleet { Fleet, Servers, limits_keep_time, most_failures, most_repair_lengths }
 import ./notation { Candidates, Percentage, RepairTimes, Span }
 import ./report
 import ./study { Study, default_levels }
@@ -51,6 +51,11 @@ fn read_study() -> Study {
     fail cli.invalid("spares", "over a trillion failures in one period are too many to simulate")
   }
 
+  if 0.0 < fleet.repair.mean() < fleet.period / most_repair_lengths {
+    fail cli.invalid("spares", "a repair under a trillionth of the period is too short to simulate")
+  }
+
+  proof limits_keep_time(fleet)
   Study {
     fleet,
     levels: options.spares?.levels else default_levels(fleet, options.target.value),

@@ -120,6 +120,17 @@ test "a run that could be long says so, outside the report" with scenarios {
   })
 }
 
+test "a repair may be as short as a trillionth of the period, or take no time" with scenarios {
+  accepted = each("1d", "exp:1d", "0d..2d", "0d", "exp:0d", "0d..0d")
+  long_period = "{question} --servers 1 --failure-rate 0.00000001% --period 1e12d --seed 42"
+  with_tool(() => {
+    expect run_command("{long_period} --repair {accepted}").stdout.contains("Recommended: 1 spare,")
+    for refused in ["0.99d", "exp:0.99d", "0d..1.99d"] {
+      expect run_command("{long_period} --repair {refused}").exit_code == 2
+    }
+  })
+}
+
 table Mistake     | arguments: Str       | message: Str {
   no_servers      | "--servers 0"        | "--servers: has to be at least 1"
   negative_rate   | "--failure-rate -1%" | "--failure-rate: can't be negative"
