@@ -62,6 +62,11 @@ test "repair times are given in days, with their distribution" {
   expect describe_repair(:exponential(7.0)) == "7 days on average, exponential"
 }
 
+test "a very short time isn't shown as 0" {
+  expect describe_repair(:fixed(4e-10)) == "always 0.0000000004 days"
+  expect describe_days(1e-10) == "0.0000000001 days"
+}
+
 // An end of a range is this far from the target, so that it often ties or is rounded across it.
 data Offset { digit: Int where -2 <= it <= 2, zeros: Int where 0 <= it <= 10 }
 data RowShape { levels: Int where 1 <= it <= 3, ends: (Offset, Offset) }
