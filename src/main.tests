@@ -1,5 +1,6 @@
 // These tests run the real main on a simulated machine.
 import server/scenarios { CommandResult, run_command }
+import ./chance { Percent }
 import ./reader
 
 fn with_tool(scene: fn()) { scenarios.run(main, autostart: false, scene) }
@@ -76,6 +77,46 @@ test "the verdicts, the conclusion and the exit code agree" (asked: Variation) w
     if report.contains("Undecided: ") {
       expect report.contains("Trials      {asked.budget}, of a budget of {asked.budget}\n")
     }
+  })
+}
+
+table TimeUnit | suffix: Str | hours: F64 {
+  hour         | "h"         | 1.0
+  day          | "d"         | 24.0
+  week         | "w"         | 168.0
+  year         | "y"         | 8_760.0
+}
+
+data Length { digits: Int where 1 <= it <= 999, zeros: Int where 0 <= it <= 3, unit: TimeUnit }
+
+fn Length.typed(self, scale: Int) -> Text { "{@digits}e{scale - @zeros}{@unit.suffix}" }
+
+fn Length.days(self, scale: Int) -> F64 {
+  F64.from_decimal(@digits, scale - @zeros) * @unit.hours / 24.0
+}
+
+// Both lengths are scaled by the same power of ten, so that neither is refused beside the other.
+data Inputs {
+  servers: Int where 1 <= it <= 20,
+  rate: Percent where 0 <= it <= 100,
+  repair: Length,
+  period: Length,
+  scale: Int where -15 <= it <= 0,
+}
+
+test "the heading gives back the fleet that was asked about" (asked: Inputs) with scenarios {
+  (repair, repair_days) = (asked.repair.typed(asked.scale), asked.repair.days(asked.scale))
+  prefix = each("", "exp:", "0d..")
+  expected_days: List<F64> = if prefix == "0d.." { [0.0, repair_days] } else { [repair_days] }
+
+  with_tool(() => {
+    fleet = "--servers {asked.servers} --failure-rate {asked.rate}% --repair {prefix}{repair}"
+    period = "--period {asked.period.typed(asked.scale)}"
+    report = run_command("{fleet} {period} --target 1% --max-trials 1").stdout
+
+    reader.expect_numbers(report, "Servers", [F64(asked.servers), F64(asked.rate)])
+    reader.expect_numbers(report, "Repairs", expected_days)
+    reader.expect_numbers(report, "Period", [asked.period.days(asked.scale)])
   })
 }
 

@@ -49,6 +49,14 @@ fn labeled(report: Str, label: Str, end: Str) -> List<Text> {
   found
 }
 
+// Checks the numbers on this line of the heading, each to within a millionth of its size.
+pub fn expect_numbers(report: Str, label: Str, expected: [F64]) {
+  words = labeled(report, label, "\n")[0].words().list()
+  shown = words.filter_map(word => word.replace(",", "").trim_suffix("%").to_float())
+  expect shown.size == expected.size
+  for at, value in expected { expect shown[at].is_near(value, value / 1e6) }
+}
+
 // Checks the verdicts against the printed ranges and target, and the last lines against the
 // verdicts.
 pub fn expect_consistent(report: Str) {
