@@ -72,5 +72,5 @@ Checked at run time, for every failure: it comes no earlier than the one before 
 How the rest is tested:
 - **Confidence.** Each end's error is checked against exact binomial sums, and whole studies are run on many seeds against a known answer.
 - **A simulated period** is compared with exact chances for fixed, uniform and exponential repairs. The example's fleet is also compared, at each of its levels, with a simulation that works another way.
-- **The printed report** is read back for generated questions and generated rows. Its verdicts are checked against its own ranges, and its last lines and the exit code against those verdicts.
+- **The printed report** is read back for generated questions and generated rows. Its verdicts are checked against its own ranges, and its last lines and the exit code against those verdicts. The fleet in its heading is checked against the options.
 - **A seed gives the same report** on one core as on several, by test/cores.sh. On a machine with one core, that script says that it was skipped.

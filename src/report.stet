@@ -38,14 +38,19 @@ fn describe_inputs(study: Study, outcome: Outcome) -> Text {
 fn describe_repair(repair: Repair) -> Text {
   match repair {
     :fixed(days) => "always {describe_days(days)}"
-    :uniform(window) =>
-      "{short_number(window.shortest)} to {describe_days(window.longest)}, uniform"
+    :uniform(window) => "{count_days(window.shortest)} to {describe_days(window.longest)}, uniform"
     :exponential(mean) => "{describe_days(mean)} on average, exponential"
   }
 }
 
 fn describe_days(days: F64) -> Text {
-  if days == 1.0 { "1 day" } else { "{short_number(days)} days" }
+  count = count_days(days)
+  if count == "1" { "1 day" } else { "{count} days" }
+}
+
+// Rounding would leave a very short time with few digits, or none.
+fn count_days(days: F64) -> Text {
+  if days < 0.001 { days.without_exponent() } else { short_number(days) }
 }
 
 fn short_number(number: F64) -> Text { number.to_fixed(Percent.places).without_trailing_zeros() }

@@ -65,6 +65,9 @@ test "repair times are given in days, with their distribution" {
 test "a very short time isn't shown as 0" {
   expect describe_repair(:fixed(4e-10)) == "always 0.0000000004 days"
   expect describe_days(1e-10) == "0.0000000001 days"
+  expect describe_days(1e-3 / 24.0) == "0.000041666666666666665 days"
+  expect describe_repair(:uniform(Window { shortest: 1e-10, longest: 1.0000000001 }))
+    == "0.0000000001 to 1 day, uniform"
 }
 
 // An end of a range is this far from the target, so that it often ties or is rounded across it.
