@@ -161,6 +161,14 @@ test "a run that could be long says so, outside the report" with scenarios {
   })
 }
 
+test "a huge budget could be long even if failures are rare" with scenarios {
+  with_tool(() => {
+    rare = "--servers 1 --period 1d --failure-rate 3.65%"
+    expect run_command("{question} {rare} --max-trials 1000000000000").stderr
+      .contains("could take a while")
+  })
+}
+
 test "a repair may be as short as a trillionth of the period, or take no time" with scenarios {
   accepted = each("1d", "exp:1d", "0d..2d", "0d", "exp:0d", "0d..0d")
   long_period = "{question} --servers 1 --failure-rate 0.00000001% --period 1e12d --seed 42"
