@@ -169,6 +169,17 @@ test "a huge budget could be long even if failures are rare" with scenarios {
   })
 }
 
+test "it warns once either the trials or their failures could pass a billion" with scenarios {
+  // These are powers of ten. The budget is twice its power, so that no case is right at a billion.
+  (trials, failures) = (each(2..=11), each(-9, -4, -1, 0, 1, 2))
+  with_tool(() => {
+    fleet = "--servers 1 --failure-rate 1e{failures + 2}% --repair 1d --period 1y"
+    result = run_command("{fleet} --target 50% --spares 1000 --max-trials {2 * (10).pow(trials)}")
+    expect result.exit_code == 0
+    expect result.stderr.contains("could take a while") == (max(trials, trials + failures) >= 9)
+  })
+}
+
 test "a repair may be as short as a trillionth of the period, or take no time" with scenarios {
   accepted = each("1d", "exp:1d", "0d..2d", "0d", "exp:0d", "0d..0d")
   long_period = "{question} --servers 1 --failure-rate 0.00000001% --period 1e12d --seed 42"
