@@ -18,4 +18,4 @@
 - Every level's range comes from the last check, so a level that settled early goes on being sampled with the others.
 - A percentage needs its % sign, and has at most 9 decimal places. A target or a confidence has to be above 0% and below 100%, since no number of trials gives certainty.
 - The budget is at most a trillion trials, and a period may have at most a trillion expected failures. The mean repair is at least a trillionth of the period, or else 0. These limits keep float rounding from spoiling the answer.
-- If the whole budget would simulate over a billion failures, a warning goes to standard error first.
+- If the whole budget would simulate over a billion failures and periods together, a warning goes to standard error first.

@@ -68,7 +68,8 @@ fn read_study() -> Study {
 
 // Nothing else is printed until sampling ends, so a long run could be mistaken for a hang.
 fn warn_if_slow(study: Study) {
-  if F64(study.budget) * study.fleet.failures_per_period() > slow_run_failures {
+  // Each period also draws the failure that falls past its end.
+  if F64(study.budget) * (study.fleet.failures_per_period() + 1.0) > slow_run_failures {
     Log.line("spares: a close call could take a while here. A lower --max-trials ends sooner.")
   }
 }
