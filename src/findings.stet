@@ -17,6 +17,7 @@ pub spec fn covers(rows: [Row], levels: Levels) -> Bool {
 // Puts a range on every level. Each end may be wrong with a probability of `error`.
 pub fn assess(tally: Tally, levels: Levels, error: F64) -> List<Row> {
   claim covers(result, levels)
+  claim every row in result { levels.includes(row.levels.lowest) }
   claim every row in result { row.sample.trials == tally.periods() }
   claim every row in result { row.bounds == row.sample.bounds(error) }
   claim every row in result {

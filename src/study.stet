@@ -1,6 +1,6 @@
 // Samples until every level is settled, or the trial budget runs out.
 import ./chance { Chance }
-import ./confidence { Trials }
+import ./confidence { Sample, Trials }
 import ./findings { Row }
 import ./fleet { Fleet, most_failures }
 import ./schedule { Confidence }
@@ -41,6 +41,16 @@ pub fn default_levels(fleet: Fleet, target: Target) -> Levels {
 // The rows are those of the last check.
 pub data Outcome { trials: Trials, rows: List<Row> }
 
+// Whether some level would be undecided after this many of the seed's periods.
+spec fn Study.is_open_after(self, trials: Trials) -> Bool {
+  error = schedule.error_per_bound(@confidence, @levels, schedule.checkpoints(@budget).size)
+  any stock in @levels.lowest..=@levels.highest {
+    bounds =
+      Sample { shortages: short_periods(@fleet, @seed, 0, trials, stock), trials }.bounds(error)
+    bounds.low <= @target < bounds.high
+  }
+}
+
 pub fn Study.run(self) -> Outcome uses nothing {
   claim findings.covers(result.rows, @levels)
   claim result.trials <= @budget
@@ -66,6 +76,11 @@ pub fn Study.run(self) -> Outcome uses nothing {
   claim before Tally.sample_until(trials: total) { total <= @budget }
   claim before Tally.sample_until() { not (findings.is_settled returned true) }
 
+  // Each check before the last left a level undecided.
+  claim every check in schedule.checkpoints(@budget) {
+    if check < result.trials { @is_open_after(check) }
+  }
+
   // A level is left undecided only when the whole budget has been spent.
   claim every row in result.rows {
     if row.bounds.low <= @target < row.bounds.high { result.trials == @budget }
@@ -75,7 +90,8 @@ pub fn Study.run(self) -> Outcome uses nothing {
   error = schedule.error_per_bound(@confidence, @levels, checks: checkpoints.size)
 
   var tally = Tally()
-  for trials in checkpoints {
+  for at, trials in checkpoints {
+    invariant every earlier in 0..at { @is_open_after(checkpoints[earlier]) }
     invariant every stock: Int {
       tally.periods_needing_over(stock) == short_periods(@fleet, @seed, 0, tally.periods(), stock)
     }
@@ -88,6 +104,13 @@ pub fn Study.run(self) -> Outcome uses nothing {
 
     rows = findings.assess(tally, @levels, error)
     if trials == @budget or findings.is_settled(rows, @target) { return Outcome { trials, rows } }
+    prove every row in rows {
+      row.sample
+        == Sample { shortages: short_periods(@fleet, @seed, 0, trials, row.levels.lowest), trials }
+    }
+
+    prove every row in rows { @levels.includes(row.levels.lowest) }
+    prove @is_open_after(trials)
   }
 
   panic("the last check is at the budget")

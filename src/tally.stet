@@ -52,6 +52,12 @@ pub fn Tally.trials(self) -> Int {
 // depend on the number of cores, or on where sampling paused. It returns an Int because a claim
 // could rely on a Size only if the simulation were proved to end.
 fn simulate_period(fleet: Fleet, seed: u64, number: Int) -> Int {
+  // `short_periods` shares this function with the code, so it needs a claim of its own.
+  claim Fleet.spares_needed.calls.size == 1
+  claim last Fleet.spares_needed(self: simulated) returned needed
+    and identical(simulated, fleet)
+    and result == needed
+
   var rng = random.stream(seed, number)
   fleet.spares_needed(edit rng)
 }
