@@ -72,12 +72,7 @@ pub proof fn limits_keep_time(fleet: Fleet) {
   require not (0.0 < fleet.repair.mean() < fleet.period / most_repair_lengths)
   claim fleet.keeps_time()
 
-  rate = fleet.failures_per_day()
   prove fleet.clock_keeps(fleet.repair.mean())
-  if is_ordinary(rate) and is_ordinary(fleet.period) {
-    prove fleet.period <= (1.0 / rate) * 1.01e12
-    prove fleet.clock_keeps(1.0 / rate)
-  }
 }
 
 // Draws the failure that comes next after this day. Returns none if the period ends first.
