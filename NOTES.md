@@ -1,8 +1,10 @@
 # Notes
 
 ## Open questions
-- **Does the period start with a full shelf?** The spec doesn't say. Here it does, with nothing away for repair. A data center that already has machines in repair runs a higher risk than the report says, most of all when the period isn't much longer than a repair.
+- **Does the period start with a full shelf?** The spec doesn't say. Here it does, with nothing away for repair. If some of the stock is already in repair, the risk is higher than the report says, and the report doesn't mention it. That hardly matters over a year, but does when the period isn't much longer than a repair. For 100,000 servers at 4%, repairs of 3 to 10 days and a period of a week, 85 spares meet a 1% target from a full shelf. In a fleet that's already running, they run short about 24% of the time, and it takes about 99. The alternative is to start with the usual number of machines in repair.
 - **Is the confidence for each level, or for the whole report?** Here it's for the whole report, which is the stricter reading, since the recommendation is picked by looking at every level.
+- **Should the confidence also cover running again with a larger budget?** An undecided report suggests that, but the confidence is for one run. For one level at 95%, with one seed, doubling the budget from 100 to 12,800 gives a wrong range at most 1.5% of the time in the cases worked out. Raising it by one trial at a time up to 5,000 can reach 10%. The alternative is checks and shares of the error that don't depend on the budget, which would widen the ranges.
+- **Should a closed pipe exit with 3?** Here it ends the program quietly with 141, as for most commands, while any other lost report gives a message and 3.
 
 ## Rules that must always hold
 1. A level is called sufficient or insufficient only when its whole range lies on that side of my target. Otherwise it's undecided.

@@ -47,7 +47,7 @@ The time goes by the number of simulated failures. On four cores, a million tria
 
 ## The method
 - **The model.** Running servers fail independently, at a constant rate. Spares don't fail on the shelf, repairs don't queue, and every machine is repaired. The period starts with a full shelf and nothing in repair. The ranges cover the error of sampling, and not the ways in which your data center differs from this, such as a bad batch that fails together.
-- **The ranges** are Chernoff bounds, which hold for any number of trials. They're checked after 100 trials, at each doubling, and at the budget. The allowed error is divided evenly among both ends of every level's range at every one of those checks. That covers one run, so don't try seeds until you like the answer.
+- **The ranges** are Chernoff bounds, which hold for any number of trials. They're checked after 100 trials, at each doubling, and at the budget. The allowed error is divided evenly among both ends of every level's range at every one of those checks. That covers one run, so don't try seeds, or raise the budget bit by bit, until you like the answer.
 
 ## What's proved, and what's only tested
 The proofs hold for every input, on runs that finish. That a run finishes, and doesn't panic, is only tested.
@@ -55,15 +55,15 @@ The proofs hold for every input, on runs that finish. That a run finishes, and d
 | Proved | Where the proof stops |
 |-|-|
 | A simulated period counts as a shortage for a stock exactly when one of its failures finds the shelf empty, with repaired machines going back to stock. | That the failures and repairs are drawn at the right rates, and up to the period's end, is only tested. |
-| The command never simulates a fleet whose mean repair, or mean gap between failures, would be changed by over a thousandth when it's added to a day of the period. It refuses such a question. | This covers lengths of time from 1e-25 to 1e25 days. That other questions are accepted is only tested. |
+| The command never simulates a fleet whose mean repair, or mean gap between failures, would be changed by over a thousandth when it's added to a day of the period. | This covers lengths of time from 1e-25 to 1e25 days. That such a question is refused with a reason, and that others are accepted, are only tested. |
 | Every candidate level is in exactly one row. The row counts each of the reported trials once, and its shortages are those in which that level ran short. | That each trial has its own random stream is only tested. |
 | A row's range is worked out from its own counts and its share of the error. The shares for both ends, all levels and all planned checks add up to what the confidence allows, to within float rounding. Sampling only stops at a planned check. | That the ranges therefore keep their confidence rests on textbook inequalities, and is only tested. |
 | A range contains the observed share. Each end is 0, 100% or a chance that the program's Chernoff formula rules out. | That formula, and that a range isn't needlessly wide, are only tested. |
 | A range is judged sufficient just when its top is at or below the target, and insufficient just when its bottom is above it. So a verdict is never wrong if the range contains the true chance. Rounding a range for the table never narrows it, or moves it across the target. | Writing the ranges and verdicts into the table is only tested. |
-| Sampling never goes past the budget, or on from a check that settled every level. If a level is undecided, the whole budget was simulated. | The "Trials" line, like the rest of the heading, is only tested. |
+| Sampling never goes past the budget, or on from a check that settled every level. If a level is undecided, the whole budget was simulated. | When the checks come is only tested. The "Trials" line, like the rest of the heading, is only tested. |
 | The "Recommended" line names the smallest level whose range is sufficient. If there's none, it says "No recommendation". | The rest of that line is only tested. |
 | If any level is undecided, the report ends with an "Undecided" line that's made from exactly those levels. | How that line spells the levels, and that it's absent otherwise, are only tested. |
-| The command runs the study that it read from the options. It exits with 3 if writing fails. Otherwise it prints that study's report, and exits with 0 if a level is sufficient, and with 1 if none is. | Reading the options and choosing the default levels are only tested. |
+| The command runs the study that it read from the options. It exits with 3 if it's told that writing failed. Otherwise it prints that study's report, and exits with 0 if a level is sufficient, and with 1 if none is. | A closed pipe ends the program before it's told. Reading the options, exiting with 2 for a wrong one and choosing the default levels are only tested. |
 
 Checked by the compiler: the simulation and the report can't read a clock, a file or any randomness but the seed.
 
