@@ -191,6 +191,16 @@ test "a repair may be as short as a trillionth of the period, or take no time" w
   })
 }
 
+test "a range's ends may be the same time in different units" with scenarios {
+  with_tool(() => {
+    sampling = "--seed 1 --max-trials 100"
+    result = run_command("{question} {sampling} --repair 0.1w..0.7d")
+    expect result.stdout.contains("Repairs     0.7 to 0.7 days, uniform\n")
+    expect result == run_command("{question} {sampling} --repair 0.7d..0.7d")
+    expect run_command("{question} {sampling} --repair 0.71d..0.1w").exit_code == 2
+  })
+}
+
 table Mistake     | arguments: Str       | message: Str {
   no_servers      | "--servers 0"        | "--servers: has to be at least 1"
   negative_rate   | "--failure-rate -1%" | "--failure-rate: can't be negative"
