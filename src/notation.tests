@@ -19,6 +19,56 @@ test "repair times are fixed, uniform or exponential" {
   expect RepairTimes.read(each("2w..3d", "3..10d", "3d..", "0d...5d", "exp:", "exp:1d..2d")) is none
 }
 
+// Seven years are a whole number of every unit.
+const seven_years = [("h", 61_320), ("d", 2_555), ("w", 365), ("y", 7)]
+
+// Ways to spell `digits` times ten to the power `exponent`.
+type Spelling = plain | padded | signed_fraction
+
+fn Spelling.of(self, digits: Str, exponent: Int) -> Text {
+  match self {
+    :plain => "{digits}e{exponent}"
+    :padded => "00{digits}.00E{exponent}"
+    :signed_fraction => "+.0{digits}e{exponent + digits.size + 1}"
+  }
+}
+
+// A time is `multiple` times 7 years, scaled by a power of ten. A slightly longer one has more
+// digits, which are `zeros` zeros and then a 1.
+data Ends {
+  multiple: Int where 1 <= it <= 1_000_000,
+  exponent: Int where -30 <= it <= 30,
+  zeros: Int where 0 <= it <= 30,
+  spellings: (Spelling, Spelling),
+}
+
+test "a range is accepted if its ends are in order as typed, in any units" (ends: Ends) {
+  Ends { multiple, exponent, zeros, spellings } = ends
+  for (from_unit, from_count) in seven_years {
+    for (to_unit, to_count) in seven_years {
+      from = spellings.0.of("{from_count * multiple}", exponent) + from_unit
+      to = spellings.1.of("{to_count * multiple}", exponent) + to_unit
+      longer_digits = "{to_count * multiple}{"0".repeat(zeros)}1"
+      longer = spellings.1.of(longer_digits, exponent - zeros - 1) + to_unit
+
+      expect_window(from, to)
+      expect_window(from, longer)
+
+      // A backward range may be accepted only if its days have rounded into order.
+      if days_in(longer) > days_in(from) { expect RepairTimes.read("{longer}..{from}") is none }
+    }
+  }
+}
+
+fn days_in(text: Str) -> F64 { Span.read(text)?.days else panic("not a length of time") }
+
+// Each end has to be what it would be alone, to within rounding.
+fn expect_window(from: Str, to: Str) {
+  expect RepairTimes.read("{from}..{to}")?.repair is some(:uniform(window))
+    and window.shortest.is_near(days_in(from), days_in(from) / 1e15)
+    and window.longest == days_in(to)
+}
+
 test "candidates are one level or a range" {
   expect Candidates.read("8")?.levels == Levels { lowest: 8, highest: 8 }
   expect Candidates.read("0..12")?.levels == Levels { lowest: 0, highest: 12 }
