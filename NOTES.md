@@ -15,6 +15,7 @@ None.
 - A machine that comes back at the very moment of a failure can replace it.
 - Levels that ran short in the same periods share one row of the table.
 - Every level's range comes from the last check, so a level that settled early goes on being sampled with the others.
+- A range of repair times is accepted if its ends are in order or equal as typed, in any units. One that runs backwards is refused, unless it's by so little that its ends round into order as floats.
 - A percentage needs its % sign, and has at most 9 decimal places. A target or a confidence has to be above 0% and below 100%, since no number of trials gives certainty.
 - The budget is at most a trillion trials, and a period may have at most a trillion expected failures. The mean repair is at least a trillionth of the period, or else 0. These limits keep float rounding from spoiling the answer.
 - If the whole budget would simulate over a billion failures and periods together, a warning goes to standard error first.

@@ -6,7 +6,7 @@
 import random { Rng }
 import ./shelf { Failure, Shelf, runs_short }
 
-pub const days_in_year = 365.0
+pub const days_in_year = 365
 
 // With many more failures than this in a period, the gaps between them would be lost to rounding.
 pub const most_failures = 1e12
@@ -45,7 +45,7 @@ pub type FailureRate = F64 where it >= 0.0
 
 pub data Fleet { servers: Servers, failure_rate: FailureRate, repair: Repair, period: Days }
 
-pub fn Fleet.failures_per_day(self) -> F64 { F64(@servers) * @failure_rate / days_in_year }
+pub fn Fleet.failures_per_day(self) -> F64 { F64(@servers) * @failure_rate / F64(days_in_year) }
 
 pub fn Fleet.failures_per_period(self) -> F64 { @failures_per_day() * @period }
 

@@ -1,5 +1,6 @@
 // How a planner writes percentages, lengths of time, repair times and stock levels. Units are never
 // optional, since a bare 0.5 could mean 0.5% or 50%.
+import big
 import ./chance { Percent }
 import ./fleet { Days, Repair, Window }
 import ./tally { Levels }
@@ -17,11 +18,11 @@ pub Percentage is Shown, FromText {
   }
 }
 
-table Unit | suffix: Str | days: F64 {
-  hour     | "h"         | 1.0 / 24.0
-  day      | "d"         | 1.0
-  week     | "w"         | 7.0
-  year     | "y"         | fleet.days_in_year
+table Unit | suffix: Str | hours: u16 {
+  hour     | "h"         | 1
+  day      | "d"         | 24
+  week     | "w"         | 7 * 24
+  year     | "y"         | fleet.days_in_year * 24
 }
 
 // A length of time, such as 36h or 1.5y.
@@ -37,9 +38,29 @@ pub Span is Shown, FromText {
 
 fn read_days(text: Str) -> Days? {
   if text.starts_with("-") { return none }
+  (count, unit) = try cut_unit(text)
+  Days.of((try count.to_float()) * (F64(unit.hours) / 24.0))
+}
+
+fn cut_unit(text: Str) -> (Str, Unit)? {
   unit = try Unit.all.first_where(each => text.ends_with(each.suffix))
-  count = try text.trim_suffix(unit.suffix).to_float()
-  Days.of(count * unit.days)
+  (text.trim_suffix(unit.suffix), unit)
+}
+
+// Reads a time that `read_days` accepts, with no rounding, in a form that sorts by length. That's
+// the place of its first digit, and then its digits, so 0.7d is 16.8 hours or (2, "168"). Returns
+// none for 0, and for an exponent that's too long for an Int.
+fn read_exact_hours(text: Str) -> (i128, Text)? {
+  (count, unit) = try cut_unit(text)
+  number = count.trim_prefix("+").lower_ascii()
+  (mantissa, exponent) = number.cut('e')
+  decimal_places = mantissa.cut('.').1?.size else 0
+  typed = try big.Nat.parse_decimal(mantissa.replace(".", ""), max_digits: mantissa.size)
+  if typed.is_zero() { return none }
+
+  digits = typed.mul(big.Nat.from_u64(unit.hours)).decimal()
+  place = i128(try (exponent else "0").to_int()) + digits.size - decimal_places
+  (place, digits.trim_chars("0"))
 }
 
 // Such as 7d, 3d..10d or exp:7d.
@@ -63,8 +84,11 @@ fn read_repair(text: Str) -> Repair? {
   if text.strip_prefix("exp:") is some(mean) { return :exponential(try read_days(mean)) }
   (from, some(to)) = cut_range(text) else return :fixed(try read_days(text))
   (shortest, longest) = (try read_days(from), try read_days(to))
-  if shortest > longest { return none }
-  :uniform(Window { shortest, longest })
+  if shortest <= longest { return :uniform(Window { shortest, longest }) }
+
+  // Each unit rounds in its own way, which can swap ends that are in order as typed.
+  if (try read_exact_hours(from)) > (try read_exact_hours(to)) { return none }
+  :uniform(Window { shortest: longest, longest })
 }
 
 // Such as 8 or 5..12.

@@ -19,6 +19,13 @@ test "repair times are fixed, uniform or exponential" {
   expect RepairTimes.read(each("2w..3d", "3..10d", "3d..", "0d...5d", "exp:", "exp:1d..2d")) is none
 }
 
+test "a backward range is refused, however close or far apart its ends are" {
+  tiny = each("0d", "0e9d", "1e-999999999999h", "1e-9223372036854775808h", "1e-{"9".repeat(30)}y")
+  expect RepairTimes.read("1e-9d..{tiny}") is none
+  expect RepairTimes.read("0.1{"0".repeat(10_000)}1w..0.7d") is none
+  expect RepairTimes.read("0.1{"0".repeat(10_000)}w..0.7d") == RepairTimes.read("0.7d..0.7d")
+}
+
 // Seven years are a whole number of every unit.
 const seven_years = [("h", 61_320), ("d", 2_555), ("w", 365), ("y", 7)]
 
