@@ -16,6 +16,12 @@ code=0
 [ "$code" -eq 3 ] || { echo "expected exit code 3 for lost output, but got $code"; exit 1; }
 expect_text 'the report is incomplete'
 
+# Nor may help that can't be written look like a success, or a crash.
+code=0
+"$PROGRAM" --help 1< /dev/null 2> report || code=$?
+[ "$code" -eq 3 ] || { echo "expected exit code 3 for lost help, but got $code"; exit 1; }
+expect_text 'output was lost'
+
 # The widest range of levels takes no more room than a narrow one.
 "$PROGRAM" $example --spares 0..72057594037927935 > report
 expect_text 'Recommended: 8 spares'
