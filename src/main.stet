@@ -78,6 +78,11 @@ fn main() -> u8 {
   // It runs the study that was asked for.
   claim before Study.run(study) { last read_study returned asked and identical(study, asked) }
   claim after read_study() returned _ { Study.run called }
+
+  // All that it prints is checked, and it always ends by returning, with 3 if any output was lost.
+  claim Console.print never called and Console.line never called
+  claim Exit.quit never called
+  claim never uses Stdout except [io.with_stdout, cli.read, cli.report]
   claim (result == 3) == (io.with_stdout failed _)
 
   // It never simulates a fleet whose repairs, or gaps between failures, would be lost to rounding.
