@@ -41,7 +41,7 @@ Without `--max-trials 1000`, it settles every level after 25,600 trials, and rec
 | `--max-trials N` | Optional. The most periods to simulate, 1,000,000 by default. |
 | `--seed N` | Optional. Without it, a fresh seed is drawn and printed. |
 
-It exits with 0 if it recommends a level, 1 if it doesn't, 2 for a wrong option, and 3 if the report couldn't be written. A closed pipe ends it with the usual 141.
+It exits with 0 if it recommends a level, 1 if it doesn't, 2 for a wrong option, and 3 if the report or the help couldn't be written. A closed pipe ends it with the usual 141.
 
 The time goes by the number of simulated failures. On four cores, a million trials of 100,000 servers at the rates above take about 40 seconds. Each core needs 8 bytes for each machine that's in repair at once.
 
@@ -63,7 +63,7 @@ The proofs hold for every input, on runs that finish. That a run finishes, and d
 | Sampling never goes past the budget, or on from a check that settled every level. If a level is undecided, the whole budget was simulated. | When the checks come is only tested. The "Trials" line, like the rest of the heading, is only tested. |
 | The "Recommended" line names the smallest level whose range is sufficient. If there's none, it says "No recommendation". | The rest of that line is only tested. |
 | If any level is undecided, the report ends with an "Undecided" line that's made from exactly those levels. | How that line spells the levels, and that it's absent otherwise, are only tested. |
-| The command runs the study that it read from the options. It exits with 3 if it's told that writing failed. Otherwise it prints that study's report, and exits with 0 if a level is sufficient, and with 1 if none is. | A closed pipe ends the program before it's told. Reading the options, exiting with 2 for a wrong one and choosing the default levels are only tested. |
+| The command runs the study that it read from the options. It exits with 3 just when it's told that writing failed, and prints nothing, even its help, in a way that wouldn't tell it. Otherwise it prints that study's report, and exits with 0 if a level is sufficient, and with 1 if none is. | A closed pipe ends the program before it's told. Reading the options, exiting with 2 for a wrong one and choosing the default levels are only tested. |
 
 Checked by the compiler: the simulation and the report can't read a clock, a file or any randomness but the seed.
 

@@ -39,7 +39,7 @@ Options is cli.Cli {
 }
 
 fn read_study() -> Study {
-  options = cli.read<Options>("spares")
+  options = cli.read<Options>("spares", prints_help: false)
   fleet = Fleet {
     servers: options.servers,
     failure_rate: F64(options.failure_rate.value) / 100.0,
@@ -74,6 +74,15 @@ fn warn_if_slow(study: Study) {
   }
 }
 
+// std/cli can print this itself, but then exits with 101 if it's lost.
+fn print_help(lines: [LogLine]) -> u8 {
+  io.with_stdout(add => for line in lines { add("{line.unquoted()}\n") }) catch e {
+    return io.report(3, "spares: the output was lost: {e}")
+  }
+
+  0
+}
+
 fn main() -> u8 {
   // It runs the study that was asked for.
   claim before Study.run(study) { last read_study returned asked and identical(study, asked) }
@@ -99,7 +108,10 @@ fn main() -> u8 {
       or result == if any row in outcome.rows { row.bounds.high <= study.target } { 0 } else { 1 }
   }
 
-  study = read_study() catch e { return cli.report(e) }
+  study = read_study() catch e {
+    return if e.reason is :help { print_help(e.help) } else { cli.report(e) }
+  }
+
   warn_if_slow(study)
   outcome = study.run()
   io.with_stdout(add => add(report.render(study, outcome))) catch e {

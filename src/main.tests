@@ -201,6 +201,16 @@ test "a range's ends may be the same time in different units" with scenarios {
   })
 }
 
+test "help goes to standard output, and exits with 0" with scenarios {
+  arguments = each("--help", "-h", "{question} --help")
+  with_tool(() => {
+    result = run_command(arguments)
+    expect result.exit_code == 0 and result.stderr == ""
+    expect result.stdout.starts_with("usage: spares [options]\nSimulates server failures")
+    expect result.stdout.ends_with("\n  -h, --help\n")
+  })
+}
+
 table Mistake     | arguments: Str       | message: Str {
   no_servers      | "--servers 0"        | "--servers: has to be at least 1"
   negative_rate   | "--failure-rate -1%" | "--failure-rate: can't be negative"
