@@ -90,12 +90,13 @@ fn Fleet.next_failure(self, today: F64, edit rng: Rng) -> Failure? {
 // Simulates one period, and returns the fewest spares that would have seen it through.
 pub fn Fleet.spares_needed(self, edit rng: Rng) -> Size {
   // A stock is less than the result exactly when one of the failures finds its shelf empty.
-  claim every stock: Size { runs_short(stock, drawn_failures()) == (stock < result) }
+  claim every stock: Size { runs_short(stock, [], drawn_failures()) == (stock < result) }
 
   // It draws failures until there are no more.
   claim last Fleet.next_failure returned none
 
-  var shelf = Shelf()
+  first = @next_failure(0.0, edit rng) else return 0
+  var shelf = Shelf([], first)
   while @next_failure(shelf.today, edit rng) is some(failure) {
     invariant identical(shelf.failures, drawn_failures())
 

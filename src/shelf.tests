@@ -1,11 +1,10 @@
-// The spec's words, for one stock level: a failure takes a spare, and a repair puts one back.
-fn has_shortage(stock: Int, failures: [Failure]) -> Bool {
-  var on_shelf = stock, away = List<F64>()
+// The ticket's words, for one stock level: a failure finds a spare just when fewer machines than
+// the stock are away, and every machine comes back when its repair ends.
+fn has_shortage(stock: Int, away_at_start: [F64], failures: [Failure]) -> Bool {
+  var away = copy away_at_start
   for failure in failures {
-    on_shelf += away.count(day => day <= failure.day)
     away.retain(day => day > failure.day)
-    if on_shelf == 0 { return true }
-    on_shelf -= 1
+    if away.size >= stock { return true }
     away.push(failure.returns_on)
   }
 
@@ -16,17 +15,26 @@ fn has_shortage(stock: Int, failures: [Failure]) -> Bool {
 type FewDays = Int where 0 <= it <= 6
 
 test "a stock runs short just when it's less than the spares needed" (
+  repairs_left: List<FewDays>,
+  first: (FewDays, FewDays),
   steps: List<(FewDays, FewDays)>,
 ) {
-  var shelf = Shelf(), failures = List<Failure>(), day = 0.0
-  for (gap, repair) in steps {
+  away: List<F64> = if each(false, true) { repairs_left.map(days => F64(days)) } else { [] }
+  var failures = List<Failure>(), day = 0.0
+  for (gap, repair) in [first] + steps {
     day += F64(gap / 2)
-    failure = Failure { day, returns_on: day + F64(repair) }
-    failures.push(failure)
-    shelf.replace_machine(failure)
+    failures.push(Failure { day, returns_on: day + F64(repair) })
   }
 
-  for stock in 0..=steps.size {
-    expect has_shortage(stock, failures) == (stock < shelf.spares_needed())
+  var shelf = Shelf(away, failures[0])
+  for failure in failures[1..] { shelf.replace_machine(failure) }
+
+  for stock in 0..=away.size + failures.size {
+    expect has_shortage(stock, away, failures) == (stock < shelf.spares_needed())
   }
+}
+
+test "a machine that's back by the first failure needs no spare" {
+  first = Failure { day: 3.0, returns_on: 9.0 }
+  expect Shelf([1.0, 2.0, 3.0, 4.0], first).spares_needed() == 2
 }
