@@ -1,8 +1,9 @@
 // One simulated planning period.
 //
 // Until its first shortage, a fleet is at full strength whatever its stock, so its failures come at
-// the same steady rate. One period therefore answers for every stock level at once: it has a
-// shortage just when the stock is less than the most machines that were in repair at one time.
+// the same steady rate. A running site is taken to have kept that rate all along. One period
+// therefore answers for every stock level at once: it has a shortage just when the stock is less
+// than the most machines that were in repair just after one of its failures.
 import random { Rng }
 import ./shelf { Failure, Shelf, runs_short }
 
@@ -36,6 +37,23 @@ fn Repair.draw(self, edit rng: Rng) -> F64 {
   }
 }
 
+// Draws what's left of a repair that's under way at a random moment. A repair is caught in
+// proportion to its length, so this isn't a share of an ordinary `draw`.
+fn Repair.draw_remainder(self, edit rng: Rng) -> F64 {
+  require @mean() > 0.0
+
+  match self {
+    :fixed(days) => days * rng.float()
+    :uniform(window) => {
+      // The square of a caught repair's length is uniform. As a share, it can't overflow.
+      least = (window.shortest / window.longest).powi(2)
+      length = window.longest * (least + (1.0 - least) * rng.float()).sqrt()
+      length * rng.float()
+    }
+    :exponential(_) => @draw(edit rng)  // It has no memory.
+  }
+}
+
 fn unit_exponential(edit rng: Rng) -> F64 { -(1.0 - rng.float()).ln() }
 
 pub type Servers = Int where it >= 1, "has to be at least 1"
@@ -43,11 +61,29 @@ pub type Servers = Int where it >= 1, "has to be at least 1"
 // The mean number of failures in a year for one running server.
 pub type FailureRate = F64 where it >= 0.0
 
-pub data Fleet { servers: Servers, failure_rate: FailureRate, repair: Repair, period: Days }
+// A period begins with nothing in repair, or at a random moment of a site that has long been
+// running.
+pub type Start = full | running
+
+pub data Fleet {
+  servers: Servers,
+  failure_rate: FailureRate,
+  repair: Repair,
+  period: Days,
+  start: Start = :full,
+}
 
 pub fn Fleet.failures_per_day(self) -> F64 { F64(@servers) * @failure_rate / F64(days_in_year) }
 
 pub fn Fleet.failures_per_period(self) -> F64 { @failures_per_day() * @period }
+
+// The mean number of machines that are in repair as the period begins.
+pub fn Fleet.expected_away(self) -> F64 {
+  match @start {
+    :full => 0.0
+    :running => @failures_per_day() * @repair.mean()
+  }
+}
 
 // Whether a mean repair, and a mean gap between failures, both survive being added to the day.
 pub spec fn Fleet.keeps_time(self) -> Bool {
@@ -75,6 +111,26 @@ pub proof fn limits_keep_time(fleet: Fleet) {
   prove fleet.clock_keeps(fleet.repair.mean())
 }
 
+// Draws the return day of each machine that's in repair as the period begins. At a running site,
+// their number is Poisson, and what's left of each repair is independent of the others.
+fn Fleet.draw_away(self, edit rng: Rng) -> List<F64> {
+  // A full start takes nothing from the stream, or old seeds would give new reports.
+  claim if @start == :full { result.is_empty() and identical(rng, old rng) }
+
+  var return_days = List<F64>()
+  expected = @expected_away()
+  if expected == 0.0 { return return_days }
+
+  // The number of unit exponentials that fit in a length is Poisson, with that length as its mean.
+  var total = unit_exponential(edit rng)
+  while total < expected {
+    return_days.push(@repair.draw_remainder(edit rng))
+    total += unit_exponential(edit rng)
+  }
+
+  return_days
+}
+
 // Draws the failure that comes next after this day. Returns none if the period ends first.
 fn Fleet.next_failure(self, today: F64, edit rng: Rng) -> Failure? {
   claim if result is some(failure) { failure.day < @period }
@@ -90,13 +146,18 @@ fn Fleet.next_failure(self, today: F64, edit rng: Rng) -> Failure? {
 // Simulates one period, and returns the fewest spares that would have seen it through.
 pub fn Fleet.spares_needed(self, edit rng: Rng) -> Size {
   // A stock is less than the result exactly when one of the failures finds its shelf empty.
-  claim every stock: Size { runs_short(stock, [], drawn_failures()) == (stock < result) }
+  claim every stock: Size {
+    runs_short(stock, drawn_away(), drawn_failures()) == (stock < result)
+  }
+
+  // It draws the machines that are away just once, unless there's no failure for them to affect.
+  claim Fleet.draw_away.calls.size == if drawn_failures().is_empty() { 0 } else { 1 }
 
   // It draws failures until there are no more.
   claim last Fleet.next_failure returned none
 
   first = @next_failure(0.0, edit rng) else return 0
-  var shelf = Shelf([], first)
+  var shelf = Shelf(@draw_away(edit rng), first)
   while @next_failure(shelf.today, edit rng) is some(failure) {
     invariant identical(shelf.failures, drawn_failures())
 
@@ -110,3 +171,6 @@ pub fn Fleet.spares_needed(self, edit rng: Rng) -> Size {
 spec fn drawn_failures() -> [Failure] {
   Fleet.next_failure.calls.filter_map(call => call.result else none)
 }
+
+// The return days of the machines that the call has drawn as away at the start.
+spec fn drawn_away() -> [F64] { Fleet.draw_away.calls.flat_map(call => call.result else []) }

@@ -128,7 +128,12 @@ test "with uniform repairs, the README's fleet agrees with an independent simula
     most_away_in_example(failures, edit rng)
   })
 
-  // The two shares have to be within four standard errors of each other.
+  expect_same_chances(simulated, modeled)
+}
+
+// At each stock, the two shares of shortages have to be within four standard errors of each other.
+fn expect_same_chances(simulated: [Int], modeled: [Int]) {
+  periods = simulated.size
   for stock in 0..12 {
     actual = F64(simulated.count(needed => needed > stock)) / F64(periods)
     expected = F64(modeled.count(away => away > stock)) / F64(periods)
@@ -137,14 +142,16 @@ test "with uniform repairs, the README's fleet agrees with an independent simula
   }
 }
 
-test "a fleet that never fails needs no spares" (seed: Int) {
+test "a fleet that never fails needs no spares" (seed: Int, start: Start) {
   var rng = random.new(seed)
-  expect Fleet { ..small_fleet(:fixed(5.0)), failure_rate: 0.0 }.spares_needed(edit rng) == 0
+  expect Fleet { ..small_fleet(:fixed(5.0)), failure_rate: 0.0, start }.spares_needed(edit rng) == 0
 }
 
 test "even instant repairs need one spare" {
+  instant = each(Repair.fixed(0.0), Repair.uniform(Window { shortest: 0.0, longest: 0.0 }))
+  fleet = Fleet { ..small_fleet(instant), servers: 10_000, start: each(Start.all) }
   var rng = random.new(1)
-  expect Fleet { ..small_fleet(:fixed(0.0)), servers: 10_000 }.spares_needed(edit rng) == 1
+  expect fleet.spares_needed(edit rng) == 1
 }
 
 // Shelf and Failure check the order of days as the program runs, so an infinity mustn't upset them.
@@ -160,4 +167,79 @@ test "the longest repairs are like any that outlast the period" (seed: u64) {
 
   // There are 400 failures on average, with a standard deviation of 20.
   expect 200 < Fleet { ..small_fleet(repair), servers: 7_300 }.spares_needed(edit rng) < 600
+}
+
+test "at a running site, the chances are those that the ticket gives" {
+  set_time_limit(120s)
+  (stock, truth) = each((40, 0.8763), (50, 0.2918), (61, 0.0122), (62, 0.0083))
+  repair = Repair.exponential(30.0)
+  fleet = Fleet { servers: 10_000, failure_rate: 0.05, repair, period: 30.0, start: :running }
+  expect_chance(fleet, stock, truth)
+}
+
+// Each has a mean of 50 days, so that 2 of a small fleet's machines are away on average.
+const slow_repairs: List<Repair> = [
+  :fixed(50.0),
+  :uniform(Window { shortest: 0.0, longest: 100.0 }),
+  :uniform(Window { shortest: 25.0, longest: 75.0 }),
+  :uniform(Window { shortest: 50.0, longest: 50.0 }),
+  :exponential(50.0),
+]
+
+// Runs a site from a full shelf for 20 mean repairs before the period, so that nothing has to be
+// known about a long-running one. Returns the most machines away just after one of the period's
+// failures.
+fn needed_after_warming_up(fleet: Fleet, edit rng: Rng) -> Int {
+  var day = -20.0 * fleet.repair.mean(), away = List<F64>(), most = 0
+  loop {
+    day += unit_exponential(edit rng) / fleet.failures_per_day()
+    if day >= fleet.period { return most }
+    away.retain(back => back > day)
+    away.push(day + fleet.repair.draw(edit rng))
+    if day >= 0.0 { most = max(most, away.size) }
+  }
+}
+
+test "a running start agrees with a site that has really been run for a long time" {
+  set_time_limit(120s)
+  fleet = Fleet { ..small_fleet(each(slow_repairs)), period: each(10.0, 60.0), start: :running }
+  var rng = random.new(1)
+  simulated = List.filled_by(20_000, _ => fleet.spares_needed(edit rng))
+  modeled = List.filled_by(20_000, _ => needed_after_warming_up(fleet, edit rng))
+  expect_same_chances(simulated, modeled)
+}
+
+// The chance that a repair lasts longer than this.
+fn outlasts(repair: Repair, days: F64) -> F64 {
+  match repair {
+    :fixed(length) => if days < length { 1.0 } else { 0.0 }
+    :uniform(window) =>
+      ((window.longest - days) / (window.longest - window.shortest)).clamp(0.0, 1.0)
+    :exponential(mean) => (-days / mean).exp()
+  }
+}
+
+test "the machines that are still away on a later day are Poisson, with the exact mean" {
+  set_time_limit(120s)
+  fleet = Fleet { ..small_fleet(each(slow_repairs)), start: :running }
+  var rng = random.new(1)
+  starts = List.filled_by(20_000, _ => fleet.draw_away(edit rng))
+  for day in [0.0, 10.0, 30.0, 60.0, 110.0] {
+    // A machine that failed `age` days before the start is away if its repair outlasts both.
+    mean = List.filled_by(1_000, age => 0.04 * outlasts(fleet.repair, F64(age) + 0.5 + day)).sum()
+    counts = starts.map(away => away.count(back => back > day))
+    for count in 0..4 {
+      truth = poisson(mean, count)
+      share = F64(counts.count(each => each == count)) / 20_000.0
+      expect (share - truth).abs() <= 4.0 * (truth * (1.0 - truth) / 20_000.0).sqrt()
+    }
+  }
+}
+
+test "what's left of a repair is within its window, at any scale" (window: Window, seed: u64) {
+  repair = Repair.uniform(window)
+  var rng = random.new(seed)
+  if repair.mean() > 0.0 {
+    expect 0.0 <= repair.draw_remainder(edit rng) <= window.longest
+  }
 }

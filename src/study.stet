@@ -21,7 +21,7 @@ pub data Study {
 // They're chosen before sampling, because the allowed error is shared among them. A poor choice
 // could cost trials, but couldn't make a verdict wrong.
 pub fn default_levels(fleet: Fleet, target: Target) -> Levels {
-  require fleet.failures_per_period() <= most_failures
+  require fleet.failures_per_period() + fleet.expected_away() <= most_failures
 
   // The chance of a shortage is at most the expected failures, times the chance that one of them
   // finds every spare in use. So it's enough for that second chance to be exp(-rarity).
@@ -30,11 +30,15 @@ pub fn default_levels(fleet: Fleet, target: Target) -> Levels {
 
   // The number in repair is Poisson, with a mean of at most `load`. This is Bernstein's bound on
   // it.
-  load = fleet.failures_per_day() * min(fleet.repair.mean(), fleet.period)
+  load = match fleet.start {
+    :full => fleet.failures_per_day() * min(fleet.repair.mean(), fleet.period)
+    :running => fleet.expected_away()
+  }
+
   ample = load + (2.0 * load * rarity).sqrt() + rarity / 3.0
   Levels {
     lowest: 0,
-    highest: ample.ceil().to_int() else panic("the load is at most the failures"),
+    highest: ample.ceil().to_int() else panic("the load is at most `most_failures`"),
   }
 }
 

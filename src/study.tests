@@ -1,4 +1,5 @@
-import ./fleet { Repair }
+import ./chance { Percent }
+import ./fleet { Repair, Start, Window }
 
 // No repair ends within the period, so the spares needed are the failures, whose mean is 2.
 const poisson_study = Study {
@@ -76,6 +77,54 @@ test "over many seeds, the ranges hold together at least as often as the confide
   expect wrong_reports <= 40
 }
 
+// Failures come every 25 days, and 2 machines are away on average.
+const running_fleet = Fleet {
+  servers: 73,
+  failure_rate: 0.2,
+  repair: :exponential(50.0),
+  period: 30.0,
+  start: :running,
+}
+
+// That fleet's true chance of a shortage, in percent. This steps through the chance that each
+// number of machines is away, with no shortage yet. It starts as Poisson, and may start above the
+// stock.
+fn running_chance(stock: Int) -> F64 {
+  step = 0.01
+  var chances = List.filled_by(20, away => (-2.0).exp() * (2.0).powi(away) / F64(away + 1).gamma())
+  for _ in 0..3_000 {
+    var next = List.filled(chances.size, 0.0)
+    for away, chance in chances {
+      (failure, repair) = (step / 25.0, F64(away) * step / 50.0)
+      next[away] += chance * (1.0 - failure - repair)
+      if away < stock { next[away + 1] += chance * failure }
+      if away > 0 { next[away - 1] += chance * repair }
+    }
+
+    chances = next
+  }
+
+  100.0 * (1.0 - chances.sum())
+}
+
+test "at a running site, the ranges hold the true chances as often as the confidence says" {
+  set_time_limit(120s)
+  truths = List.filled_by(8, running_chance)
+  target = Percent.read(truths[4].to_fixed(9)) else panic("a chance is a percentage")
+  var wrong_reports = 0
+  for seed in 0..100 {
+    study = Study { ..poisson_study, fleet: running_fleet, target, budget: 3_200, seed: u64(seed) }
+    is_wrong = study.run().rows.any(row => {
+      F64(row.bounds.low) > truths[row.levels.highest]
+        or F64(row.bounds.high) < truths[row.levels.lowest]
+    })
+
+    if is_wrong { wrong_reports += 1 }
+  }
+
+  expect wrong_reports <= 5
+}
+
 test "the seed decides the outcome" (seed: u64) {
   study = Study { ..poisson_study, budget: 300, seed }
   expect study.run() == study.run()
@@ -91,7 +140,26 @@ test "the default levels reach one that's sufficient" {
   expect findings.recommend(study.run().rows, 10) is not none
 }
 
+test "at a running site, the default levels run from 0 to one that's well clear of the target" {
+  set_time_limit(120s)
+  repair = each(
+    Repair.fixed(400.0),
+    Repair.uniform(Window { shortest: 0.0, longest: 60.0 }),
+    Repair.exponential(400.0),
+  )
+
+  fleet = Fleet { ..running_fleet, servers: each(20, 500), repair, period: each(5.0, 365.0) }
+  levels = default_levels(fleet, 10)
+  expect levels.lowest == 0
+  expect findings.recommend(Study { ..poisson_study, fleet, levels, budget: 400 }.run().rows, 10)
+    is not none
+
+  var tally = Tally()
+  tally.sample_until(fleet, 1, 2_000)
+  expect tally.shortages(levels.highest) <= 20
+}
+
 test "a fleet that hardly ever fails is tried only with no spares" {
-  fleet = Fleet { ..poisson_study.fleet, failure_rate: each(0.0, 1e-6) }
+  fleet = Fleet { ..poisson_study.fleet, failure_rate: each(0.0, 1e-6), start: each(Start.all) }
   expect default_levels(fleet, 1) == Levels { lowest: 0, highest: 0 }
 }
