@@ -85,6 +85,9 @@ pub fn Fleet.expected_away(self) -> F64 {
   }
 }
 
+// A machine that's away at the start is as much work as one of the period's own failures.
+pub fn Fleet.failures_to_simulate(self) -> F64 { @failures_per_period() + @expected_away() }
+
 // Whether a mean repair, and a mean gap between failures, both survive being added to the day.
 pub spec fn Fleet.keeps_time(self) -> Bool {
   rate = @failures_per_day()

@@ -3,7 +3,7 @@ import cli
 import io
 import ./confidence { Trials }
 import ./findings
-import ./fleet { Fleet, Servers, limits_keep_time, most_failures, most_repair_lengths }
+import ./fleet { Fleet, Servers, Start, limits_keep_time, most_failures, most_repair_lengths }
 import ./notation { Candidates, Percentage, RepairTimes, Span }
 import ./report
 import ./study { Study, default_levels }
@@ -16,12 +16,14 @@ type Probability = Percentage where 0 < it.value < 100, "has to be above 0% and 
 type Period = Span where it.days > 0.0, "has to be longer than 0"
 
 // Simulates server failures and repairs to find how many spares are enough.
+// If the site is already in service, pass --start running, or the risk may look too low.
 // Exits with 0 if it recommends a level, and with 1 if no level was shown to be sufficient.
 data Options {
   servers: Servers,  // how many servers are running
   failure_rate: Rate,  // failures of one server in a year, such as 4%
   repair: RepairTimes,  // repair time: always 7d, evenly from 3d..10d, or exp:7d on average
   period: Period,  // the planning period, such as 36h, 90d, 2w or 1.5y
+  start: Start = :full,  // a new site's full shelf, or a running site with repairs under way
   target: Probability,  // the highest acceptable chance of a shortage, such as 1%
   confidence: Probability = Percentage { value: 95 },  // how surely all the ranges hold
   spares: Candidates?,  // the levels to try, such as 8 or 5..12 (default: from 0 to plenty)
@@ -33,6 +35,7 @@ Options is cli.Cli {
   failure_rate as "--failure-rate PERCENT",
   repair as "--repair TIMES",
   period as "--period TIME",
+  start as "--start STATE",
   target as "--target PERCENT",
   confidence as "--confidence PERCENT",
   spares as "--spares LEVELS"
@@ -45,10 +48,18 @@ fn read_study() -> Study {
     failure_rate: F64(options.failure_rate.value) / 100.0,
     repair: options.repair.repair,
     period: options.period.days,
+    start: options.start,
   }
 
   if fleet.failures_per_period() > most_failures {
     fail cli.invalid("spares", "over a trillion failures in one period are too many to simulate")
+  }
+
+  if fleet.failures_to_simulate() > most_failures {
+    fail cli.invalid(
+      "spares",
+      "over a trillion failures, counting the machines away at the start, are too many to simulate",
+    )
   }
 
   if 0.0 < fleet.repair.mean() < fleet.period / most_repair_lengths {
@@ -69,7 +80,7 @@ fn read_study() -> Study {
 // Nothing else is printed until sampling ends, so a long run could be mistaken for a hang.
 fn warn_if_slow(study: Study) {
   // Each period also draws the failure that falls past its end.
-  if F64(study.budget) * (study.fleet.failures_per_period() + 1.0) > slow_run_failures {
+  if F64(study.budget) * (study.fleet.failures_to_simulate() + 1.0) > slow_run_failures {
     Log.line("spares: a close call could take a while here. A lower --max-trials ends sooner.")
   }
 }

@@ -6,12 +6,14 @@ import ./reader
 fn with_tool(scene: fn()) { scenarios.run(main, autostart: false, scene) }
 
 const question = "--servers 2000 --failure-rate 4% --repair 3d..10d --period 1y --target 1%"
+const warning = "spares: a close call could take a while here. A lower --max-trials ends sooner.\n"
 
 test "a small budget leaves levels undecided, and they aren't recommended" with scenarios {
   expected = """
     Servers     2,000, with a failure rate of 4% a year
     Repairs     3 to 10 days, uniform
     Period      365 days
+    Start       a full shelf, with nothing in repair
     Target      at most 1% chance of a shortage
     Confidence  95%, for all the ranges together
     Seed        42
@@ -32,8 +34,103 @@ test "a small budget leaves levels undecided, and they aren't recommended" with 
 
     """
   with_tool(() => {
-    expect run_command("{question} --seed 42 --max-trials 1000")
+    expect run_command("{question} --seed 42 --max-trials 1000 {each("", "--start full")}")
       == CommandResult { stdout: expected }
+  })
+}
+
+// This fleet has one failure a day.
+const daily = "--servers 365 --failure-rate 100% --target 10% --seed 1"
+
+test "from a full shelf, a stock only has to cover the period's failures" with scenarios {
+  expected = """
+    Servers     365, with a failure rate of 100% a year
+    Repairs     always 1000 days
+    Period      30 days
+    Start       a full shelf, with nothing in repair
+    Target      at most 10% chance of a shortage
+    Confidence  95%, for all the ranges together
+    Seed        1
+    Trials      100, of a budget of 1,000,000
+
+    Spares  Shortages  Estimate    Low   High  Verdict
+       200          0     0.00%  0.00%  6.21%  sufficient
+
+    Recommended: 200 spares. Lower levels weren't tried.
+
+    """
+  with_tool(() => {
+    expect run_command("{daily} --repair 1000d --period 30d --spares 200 --start full")
+      == CommandResult { stdout: expected }
+  })
+}
+
+test "at a running site, the same stock is all away for repair" with scenarios {
+  expected = """
+    Servers     365, with a failure rate of 100% a year
+    Repairs     always 1000 days
+    Period      30 days
+    Start       already running, with some of the spares away for repair
+    Target      at most 10% chance of a shortage
+    Confidence  95%, for all the ranges together
+    Seed        1
+    Trials      100, of a budget of 1,000,000
+
+    Spares  Shortages  Estimate     Low     High  Verdict
+       200        100   100.00%  93.79%  100.00%  insufficient
+
+    No recommendation: every level tried is insufficient. Try higher ones with --spares.
+
+    """
+  with_tool(() => {
+    expect run_command("{daily} --repair 1000d --period 30d --spares 200 --start running")
+      == CommandResult { exit_code: 1, stdout: expected, stderr: warning }
+  })
+}
+
+test "at a running site, a stock counts the spares that are away" with scenarios {
+  expected = """
+    Servers     365, with a failure rate of 100% a year
+    Repairs     500 days on average, exponential
+    Period      30 days
+    Start       already running, with some of the spares away for repair
+    Target      at most 10% chance of a shortage
+    Confidence  95%, for all the ranges together
+    Seed        1
+    Trials      100, of a budget of 1,000,000
+
+    Spares  Shortages  Estimate    Low   High  Verdict
+       900          0     0.00%  0.00%  6.21%  sufficient
+
+    Recommended: 900 spares. Lower levels weren't tried.
+
+    """
+  with_tool(() => {
+    expect run_command("{daily} --repair exp:500d --period 30d --spares 900 --start running")
+      == CommandResult { stdout: expected }
+  })
+}
+
+test "starting with an empty shelf isn't a shortage" with scenarios {
+  expected = """
+    Servers     365, with a failure rate of 100% a year
+    Repairs     500 to 1500 days, uniform
+    Period      0.000000001 days
+    Start       already running, with some of the spares away for repair
+    Target      at most 10% chance of a shortage
+    Confidence  95%, for all the ranges together
+    Seed        1
+    Trials      100, of a budget of 1,000,000
+
+    Spares  Shortages  Estimate    Low   High  Verdict
+      0..3          0     0.00%  0.00%  7.50%  sufficient
+
+    Recommended: 0 spares, the fewest shown to be sufficient.
+
+    """
+  with_tool(() => {
+    expect run_command("{daily} --repair 500d..1500d --period 1e-9d --spares 0..3 --start running")
+      == CommandResult { stdout: expected, stderr: warning }
   })
 }
 
@@ -56,6 +153,7 @@ data Variation {
   lowest: Int where 0 <= it <= 10,
   more: Int where 0 <= it <= 8,
   budget: Int where 1 <= it <= 500,
+  start: Start,
   seed: u64,
 }
 
@@ -63,7 +161,7 @@ test "the verdicts, the conclusion and the exit code agree" (asked: Variation) w
   with_tool(() => {
     goal = "--target {asked.target}% --confidence {asked.confidence}%"
     levels = "--spares {asked.lowest}..{asked.lowest + asked.more}"
-    sampling = "--max-trials {asked.budget} --seed {asked.seed}"
+    sampling = "--max-trials {asked.budget} --seed {asked.seed} --start {asked.start.name}"
     result = run_command("{question} {goal} {levels} {sampling}")
     report = result.stdout
 
@@ -155,8 +253,7 @@ test "a fleet that never fails needs no spares" with scenarios {
 test "a run that could be long says so, outside the report" with scenarios {
   with_tool(() => {
     result = run_command("{question} --seed 42 --spares 0 --max-trials 100000000")
-    expect result.stderr
-      == "spares: a close call could take a while here. A lower --max-trials ends sooner.\n"
+    expect result.stderr == warning
     expect result.stdout.starts_with("Servers")
   })
 }
@@ -180,6 +277,39 @@ test "it warns once either the trials or their failures could pass a billion" wi
   })
 }
 
+test "the machines away at the start count toward the warning" with scenarios {
+  // A period has 600 failures, and 300 or 600 machines are away as it begins.
+  (repair, start, is_slow) =
+    each(("600d", "full", false), ("300d", "running", false), ("600d", "running", true))
+
+  with_tool(() => {
+    result = run_command("{daily} --period 600d --spares 0 --repair {repair} --start {start}")
+    expect result.exit_code == 1
+    expect result.stderr.contains("could take a while") == is_slow
+  })
+}
+
+test "the machines away at the start count toward the limit of a trillion" with scenarios {
+  too_many = each(
+    "--servers 100000000 --repair 100000y --period 1h",
+    "--repair 6e11d --period 6e11d",
+    "--repair 0d..1e308d --period 1d --servers 1000000",
+  )
+
+  with_tool(() => {
+    result = run_command("{daily} {too_many} --start running")
+    expect result.exit_code == 2 and result.stdout == ""
+    expect result.stderr.contains("over a trillion failures, counting the machines away")
+  })
+}
+
+test "the limit of a trillion allows long repairs that stay under it" with scenarios {
+  allowed = each("--repair 1e300d --start full", "--repair 9e11d --start running")
+  with_tool(() => {
+    expect run_command("{daily} --period 1e-9d {allowed}").exit_code == 0
+  })
+}
+
 test "a repair may be as short as a trillionth of the period, or take no time" with scenarios {
   accepted = each("1d", "exp:1d", "0d..2d", "0d", "exp:0d", "0d..0d")
   long_period = "{question} --servers 1 --failure-rate 0.00000001% --period 1e12d --seed 42"
@@ -192,10 +322,30 @@ test "a repair may be as short as a trillionth of the period, or take no time" w
 }
 
 test "a range's ends may be the same time in different units" with scenarios {
+  expected = """
+    Servers     2,000, with a failure rate of 4% a year
+    Repairs     0.7 to 0.7 days, uniform
+    Period      365 days
+    Start       a full shelf, with nothing in repair
+    Target      at most 1% chance of a shortage
+    Confidence  95%, for all the ranges together
+    Seed        1
+    Trials      100, of a budget of 100
+
+    Spares  Shortages  Estimate     Low     High  Verdict
+      0..1        100   100.00%  94.51%  100.00%  insufficient
+         2         56    56.00%  39.34%   71.79%  insufficient
+         3          2     2.00%   0.04%   10.58%  undecided
+      4..6          0     0.00%   0.00%    5.49%  undecided
+
+    No recommendation: no level was shown to be sufficient.
+    Undecided: 3..6. The trial budget ran out, and a larger --max-trials may help.
+
+    """
   with_tool(() => {
     sampling = "--seed 1 --max-trials 100"
     result = run_command("{question} {sampling} --repair 0.1w..0.7d")
-    expect result.stdout.contains("Repairs     0.7 to 0.7 days, uniform\n")
+    expect result == CommandResult { exit_code: 1, stdout: expected }
     expect result == run_command("{question} {sampling} --repair 0.7d..0.7d")
     expect run_command("{question} {sampling} --repair 0.71d..0.1w").exit_code == 2
   })
@@ -207,6 +357,7 @@ test "help goes to standard output, and exits with 0" with scenarios {
     result = run_command(arguments)
     expect result.exit_code == 0 and result.stderr == ""
     expect result.stdout.starts_with("usage: spares [options]\nSimulates server failures")
+    expect result.stdout.contains("If the site is already in service, pass --start running")
     expect result.stdout.ends_with("\n  -h, --help\n")
   })
 }
@@ -219,6 +370,7 @@ table Mistake     | arguments: Str       | message: Str {
   certainty       | "--confidence 100%"  | "--confidence: has to be above 0% and below 100%"
   no_trials       | "--max-trials 0"     | "--max-trials: has to be from 1 to a trillion"
   endless_period  | "--period 1e300y"    | "over a trillion failures in one period are too many to simulate"
+  unknown_start   | "--start warm"       | "--start has to be one of full, running"
   lost_repair     | "--repair 2e-14d"    | "a repair under a trillionth of the period is too short to simulate"
   bare_target     | "--target 0.5"       | "--target has to be a percentage with at most 9 decimal places, such as 2.5%"
   backward_levels | "--spares 4..2"      | "--spares has to be a number of spares (8) or a range from low to high (5..12)"

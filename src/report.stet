@@ -2,7 +2,7 @@
 import unicode
 import ./chance { Bounds, Chance, Percent }
 import ./findings { Row }
-import ./fleet { Repair }
+import ./fleet { Repair, Start }
 import ./notation { Percentage }
 import ./study { Outcome, Study }
 import ./tally { Levels }
@@ -26,6 +26,7 @@ fn describe_inputs(study: Study, outcome: Outcome) -> Text {
       ["Servers", "{fleet.servers.with_commas()}, with a failure rate of {rate}% a year"],
       ["Repairs", describe_repair(fleet.repair)],
       ["Period", describe_days(fleet.period)],
+      ["Start", describe_start(fleet.start)],
       ["Target", "at most {Percentage { value: study.target }} chance of a shortage"],
       ["Confidence", "{Percentage { value: study.confidence }}, for all the ranges together"],
       ["Seed", "{study.seed}"],
@@ -41,6 +42,11 @@ fn describe_repair(repair: Repair) -> Text {
     :uniform(window) => "{count_days(window.shortest)} to {describe_days(window.longest)}, uniform"
     :exponential(mean) => "{describe_days(mean)} on average, exponential"
   }
+}
+
+table describe_start(start: Start) -> Str {
+  :full    => "a full shelf, with nothing in repair"
+  :running => "already running, with some of the spares away for repair"
 }
 
 fn describe_days(days: F64) -> Text {

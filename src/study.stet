@@ -21,7 +21,7 @@ pub data Study {
 // They're chosen before sampling, because the allowed error is shared among them. A poor choice
 // could cost trials, but couldn't make a verdict wrong.
 pub fn default_levels(fleet: Fleet, target: Target) -> Levels {
-  require fleet.failures_per_period() + fleet.expected_away() <= most_failures
+  require fleet.failures_to_simulate() <= most_failures
 
   // The chance of a shortage is at most the expected failures, times the chance that one of them
   // finds every spare in use. So it's enough for that second chance to be exp(-rarity).

@@ -10,10 +10,13 @@ if [ "$available" -lt 2 ]; then
 fi
 
 question="--servers 2000 --failure-rate 4% --period 1y --target 1% --seed 42"
-for repair in 3d..10d 7d exp:7d; do
-  STET_CORES=1 "$PROGRAM" $question --repair $repair > one
-  for cores in 2 "$available"; do
-    STET_CORES=$cores "$PROGRAM" $question --repair $repair > several
-    diff one several || { echo "with --repair $repair, $cores cores differ from one"; exit 1; }
+for start in full running; do
+  for repair in 3d..10d 7d exp:7d; do
+    site="--repair $repair --start $start"
+    STET_CORES=1 "$PROGRAM" $question $site > one
+    for cores in 2 "$available"; do
+      STET_CORES=$cores "$PROGRAM" $question $site > several
+      diff one several || { echo "with $site, $cores cores differ from one"; exit 1; }
+    done
   done
 done

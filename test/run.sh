@@ -35,3 +35,15 @@ expect_text 'Recommended: 8 spares'
 expect_text 'Trials      2,000'
 expect_text 'Undecided: '
 expect_text 'Recommended: '
+
+# Over a week, a large site needs more spares if it's already running.
+week="$example --servers 100000 --period 1w"
+"$PROGRAM" $week > report
+expect_text 'Recommended: 85 spares'
+"$PROGRAM" $week --start running > report
+expect_text 'Recommended: 99 spares'
+
+# A million machines are away as each period begins.
+"$PROGRAM" $example --servers 1000000 --failure-rate 100% --repair 0y..2y --period 1d \
+  --target 50% --max-trials 100 --start running > report
+expect_text 'Recommended: 1,00'
