@@ -9,6 +9,7 @@ How many spare servers should a data center keep? `spares` simulates the plannin
     Servers     2,000, with a failure rate of 4% a year
     Repairs     3 to 10 days, uniform
     Period      365 days
+    Start       a full shelf, with nothing in repair
     Target      at most 1% chance of a shortage
     Confidence  95%, for all the ranges together
     Seed        42
@@ -35,6 +36,7 @@ Without `--max-trials 1000`, it settles every level after 25,600 trials, and rec
 | `--failure-rate PERCENT` | One server's mean failures in a year. `4%` is 4 failures for every 100 servers. |
 | `--repair TIMES` | The time until a failed machine is back on the shelf: always `7d`, evenly spread over `3d..10d`, or exponential with a mean of `exp:7d`. |
 | `--period TIME` | The planning period. Times are in hours, days, weeks or years of 365 days: `36h`, `90d`, `2w`, `1.5y`. |
+| `--start STATE` | Optional. How the period begins: `full`, the default, or `running`. See below. |
 | `--target PERCENT` | The highest acceptable chance of any shortage in the period. |
 | `--confidence PERCENT` | Optional. How surely all the ranges hold together, `95%` by default. |
 | `--spares LEVELS` | Optional. The levels to try, such as `8` or `5..12`. By default they run from 0 to one that's well clear of the target. |
@@ -43,10 +45,18 @@ Without `--max-trials 1000`, it settles every level after 25,600 trials, and rec
 
 It exits with 0 if it recommends a level, 1 if it doesn't, 2 for a wrong option, and 3 if the report or the help couldn't be written. A closed pipe ends it with the usual 141.
 
-The time goes by the number of simulated failures. On four cores, a million trials of 100,000 servers at the rates above take about 40 seconds. Each core needs 8 bytes for each machine that's in repair at once.
+The time goes by the number of simulated failures, and a machine that's away at the start counts as one. On four cores, a million trials of 100,000 servers at the rates above take about 40 seconds.
+
+Memory has no cap. Each core needs 8 bytes for each machine that's in repair at once, so 100 million of them take about 800 MB a core. At a running site, that's about the failures in one mean repair time, however short the period is.
+
+## Which start to choose
+- **`--start running` if the site is already in service.** Each period begins at a random moment of a site that has run for a very long time, so some machines are away, partway through their repairs. A stock level counts every spare that you own, on the shelf or away. Starting with an empty shelf isn't a shortage until a failure finds it empty.
+- **`--start full` if nothing is in repair as the period begins,** as at a new site. For a site in service, it makes the risk look too low.
+
+The choice matters most when the period isn't much longer than a repair. For 100,000 servers at the rates above and a period of `1w`, 85 spares meet a 1% target from a full shelf. At a running site they run short about 25% of the time, and it takes 99.
 
 ## The method
-- **The model.** Running servers fail independently, at a constant rate. Spares don't fail on the shelf, repairs don't queue, and every machine is repaired. The period starts with a full shelf and nothing in repair. The ranges cover the error of sampling, and not the ways in which your data center differs from this, such as a bad batch that fails together.
+- **The model.** Running servers fail independently, at a constant rate. Spares don't fail on the shelf, repairs don't queue, and every machine is repaired. Failures come at the whole fleet's rate, whatever the stock. At a running site, the number of machines away at the start is Poisson, and a long repair is likelier to be under way than a short one. The ranges cover the error of sampling, and not the ways in which your data center differs from this, such as a bad batch that fails together.
 - **The ranges** are Chernoff bounds, which hold for any number of trials. They're checked after 100 trials, at each doubling, and at the budget. The allowed error is divided evenly among both ends of every level's range at every one of those checks. That covers one run, so don't try seeds, or raise the budget bit by bit, until you like the answer.
 
 ## What's proved, and what's only tested
@@ -54,7 +64,8 @@ The proofs hold for every input, on runs that finish. That a run finishes, and d
 
 | Proved | Where the proof stops |
 |-|-|
-| A simulated period counts as a shortage for a stock exactly when one of its failures finds the shelf empty, with repaired machines going back to stock. | That the failures and repairs are drawn at the right rates, and up to the period's end, is only tested. |
+| With either start, a simulated period counts as a shortage for a stock exactly when one of its own failures finds no spare on the shelf. Every machine, including one that was away at the start, goes back to stock when its repair ends. | That the failures and repairs are drawn at the right rates, and up to the period's end, is only tested. |
+| A full start has nothing away, and takes none of the seed's random numbers. | That a running start draws the machines away as a long-running site would have them is only tested. |
 | The command never simulates a fleet whose mean repair, or mean gap between failures, would be changed by over a thousandth when it's added to a day of the period. | This covers lengths of time from 1e-25 to 1e25 days. That such a question is refused with a reason, and that others are accepted, are only tested. |
 | Every candidate level is in exactly one row. The row counts each of the reported trials once, and its shortages are those in which that level ran short. | That each trial has its own random stream is only tested. |
 | A row's range is worked out from its own counts and its share of the error. The shares for both ends, all levels and all planned checks add up to what the confidence allows, to within float rounding. Sampling only stops at a planned check. | That the ranges therefore keep their confidence rests on textbook inequalities, and is only tested. |
@@ -63,14 +74,15 @@ The proofs hold for every input, on runs that finish. That a run finishes, and d
 | Sampling never goes past the budget, or on from a check that settled every level. If a level is undecided, the whole budget was simulated. | When the checks come is only tested. The "Trials" line, like the rest of the heading, is only tested. |
 | The "Recommended" line names the smallest level whose range is sufficient. If there's none, it says "No recommendation". | The rest of that line is only tested. |
 | If any level is undecided, the report ends with an "Undecided" line that's made from exactly those levels. | How that line spells the levels, and that it's absent otherwise, are only tested. |
-| The command runs the study that it read from the options. It exits with 3 just when it's told that writing failed, and prints nothing, even its help, in a way that wouldn't tell it. Otherwise it prints that study's report, and exits with 0 if a level is sufficient, and with 1 if none is. | A closed pipe ends the program before it's told. Reading the options, exiting with 2 for a wrong one and choosing the default levels are only tested. |
+| The command runs the study that it read from the options. It checks every write to standard output, including the help, and exits with 3 just when it's told that one failed. Otherwise it prints that study's report, and exits with 0 if a level is sufficient, and with 1 if none is. | A closed pipe ends the program before it's told. Reading the options, exiting with 2 for a wrong one and choosing the default levels are only tested. |
 
 Checked by the compiler: the simulation and the report can't read a clock, a file or any randomness but the seed.
 
-Checked at run time, for every failure: it comes no earlier than the one before it, and its repair doesn't end before it. The proof about the shelf relies on these.
+Checked at run time, for every failure: it comes no earlier than the one before it, and its repair doesn't end before it. For a machine that's away at the start, its return day is a number. The proof about the shelf relies on these.
 
 How the rest is tested:
-- **Confidence.** Each end's error is checked against exact binomial sums, and whole studies are run on many seeds against a known answer.
+- **Confidence.** Each end's error is checked against exact binomial sums, and whole studies are run on many seeds against a known answer, for each start.
 - **A simulated period** is compared with exact chances for fixed, uniform and exponential repairs. The example's fleet is also compared, at each of its levels, with a simulation that works another way.
+- **A running start** is compared, for all three kinds of repair, with the exact chances for the number of machines still away, and with a site that's simulated for a long time first. With exponential repairs, it's also compared with exact chances of a shortage.
 - **The printed report** is read back for generated questions and generated rows. Its verdicts are checked against its own ranges, and its last lines and the exit code against those verdicts. The fleet in its heading is checked against the options.
 - **A seed gives the same report** on one core as on several, by test/cores.sh. On a machine with one core, that script says that it was skipped.
