@@ -97,15 +97,8 @@ pub fn Shelf.replace_machine(edit self, failure: Failure) {
   prove every stock: Size {
     runs_short(stock, @away_at_start, @failures + [failure])
       == (runs_short(stock, @away_at_start, @failures) or stock <= away)
-  } by {
-    one_more_failure(stock, @away_at_start, @failures, failure)
   }
 
   @today = failure.day
   @failures = proof_only(@failures + [failure])
-}
-
-proof fn one_more_failure(stock: Int, away: [F64], earlier: [Failure], failure: Failure) {
-  claim runs_short(stock, away, earlier + [failure])
-    == (runs_short(stock, away, earlier) or on_shelf(stock, away, earlier, failure.day) <= 0)
 }
