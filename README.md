@@ -74,7 +74,7 @@ The proofs hold for every input, on runs that finish. That a run finishes, and d
 | Sampling never goes past the budget, or on from a check that settled every level. If a level is undecided, the whole budget was simulated. | When the checks come is only tested. The "Trials" line, like the rest of the heading, is only tested. |
 | The "Recommended" line names the smallest level whose range is sufficient. If there's none, it says "No recommendation". | The rest of that line is only tested. |
 | If any level is undecided, the report ends with an "Undecided" line that's made from exactly those levels. | How that line spells the levels, and that it's absent otherwise, are only tested. |
-| The command runs the study that it read from the options. It checks every write to standard output, including the help, and exits with 3 just when it's told that one failed. Otherwise it prints that study's report, and exits with 0 if a level is sufficient, and with 1 if none is. | A closed pipe ends the program before it's told. Reading the options, exiting with 2 for a wrong one and choosing the default levels are only tested. |
+| The command runs the study that it read from the options. It checks every write to standard output, including the help, and exits with 3 just when it's told that one failed. Otherwise, if it ran a study, it prints that study's report, and exits with 0 if a level is sufficient, and with 1 if none is. | A closed pipe ends the program before it's told. Reading the options, exiting with 2 for a wrong one, what the help says and choosing the default levels are only tested. |
 
 Checked by the compiler: the simulation and the report can't read a clock, a file or any randomness but the seed.
 
@@ -85,4 +85,4 @@ How the rest is tested:
 - **A simulated period** is compared with exact chances for fixed, uniform and exponential repairs. The example's fleet is also compared, at each of its levels, with a simulation that works another way.
 - **A running start** is compared, for all three kinds of repair, with the exact chances for the number of machines still away, and with a site that's simulated for a long time first. With exponential repairs, it's also compared with exact chances of a shortage.
 - **The printed report** is read back for generated questions and generated rows. Its verdicts are checked against its own ranges, and its last lines and the exit code against those verdicts. The fleet in its heading is checked against the options.
-- **A seed gives the same report** on one core as on several, by test/cores.sh. On a machine with one core, that script says that it was skipped.
+- **A seed gives the same report** on one core as on several, by test/cores.sh. On a machine with one core, that script says that it was skipped. From a full shelf, one seed's results are also compared with those from before there was a `--start`, for each kind of repair.

@@ -39,6 +39,21 @@ test "a small budget leaves levels undecided, and they aren't recommended" with 
   })
 }
 
+// These counts come from the program as it was before it had --start.
+test "from a full shelf, a seed gives the shortages that it always gave" with scenarios {
+  (fleet, shortages) = each(
+    ("--repair 7d --period 1y", "1,000 951 583 189 52 15 4 0"),
+    ("--repair exp:100h --period 13w", "1,000 907 500 140 25 4 0"),
+    ("--repair 0.7d..0.1w --period 2000h", "1,000 905 166 8 0"),
+  )
+
+  with_tool(() => {
+    report = run_command("{question} {fleet} --seed 42 --max-trials 1000").stdout
+    rows = report.split_text("\n\n").list()[1].lines()
+    expect rows[1..].map(row => row.words().list()[1]).join(" ") == shortages
+  })
+}
+
 // This fleet has one failure a day.
 const daily = "--servers 365 --failure-rate 100% --target 10% --seed 1"
 
