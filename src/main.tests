@@ -39,12 +39,16 @@ test "a small budget leaves levels undecided, and they aren't recommended" with 
   })
 }
 
-// These counts come from the program as it was before it had --start.
-test "from a full shelf, a seed gives the shortages that it always gave" with scenarios {
+// These counts come from the program as it was before it had --start, or for a running site,
+// before it had --batch.
+test "a seed gives the shortages that it always gave" with scenarios {
   (fleet, shortages) = each(
     ("--repair 7d --period 1y", "1,000 951 583 189 52 15 4 0"),
     ("--repair exp:100h --period 13w", "1,000 907 500 140 25 4 0"),
     ("--repair 0.7d..0.1w --period 2000h", "1,000 905 166 8 0"),
+    ("--repair 7d --period 1y --start running", "1,000 947 590 201 53 15 4 0"),
+    ("--repair exp:100h --period 13w --start running", "1,000 910 537 185 38 4 0"),
+    ("--repair 3d..10d --period 1w --start running", "797 603 344 146 44 12 3 2 1 0"),
   )
 
   with_tool(() => {
