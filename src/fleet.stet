@@ -143,12 +143,12 @@ fn Fleet.next_failure(self, today: F64, edit rng: Rng) -> Failure? {
 
   day = today + unit_exponential(edit rng) / rate
   if day >= @period { return none }
-  Failure { day, returns_on: day + @repair.draw(edit rng) }
+  Failure { day, machines: :single(day + @repair.draw(edit rng)) }
 }
 
 // Simulates one period, and returns the fewest spares that would have seen it through.
 pub fn Fleet.spares_needed(self, edit rng: Rng) -> Size {
-  // A stock is less than the result exactly when one of the failures finds its shelf empty.
+  // A stock is less than the result exactly when one of the failures finds too few spares.
   claim every stock: Size {
     runs_short(stock, drawn_away(), drawn_failures()) == (stock < result)
   }
@@ -164,7 +164,7 @@ pub fn Fleet.spares_needed(self, edit rng: Rng) -> Size {
   while @next_failure(shelf.today, edit rng) is some(failure) {
     invariant identical(shelf.failures, drawn_failures())
 
-    shelf.replace_machine(failure)
+    shelf.replace_machines(failure)
   }
 
   shelf.spares_needed()

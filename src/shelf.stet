@@ -1,19 +1,38 @@
 // What a shortage is, and how many spares a period's failures need so as not to have one.
 
-// A machine fails on `day`, and is back on the shelf on `returns_on`.
-pub data Failure { day: F64, returns_on: F64 } where day <= returns_on
+// The machines that a failure takes down, each with the day on which it's back on the shelf.
+pub type Machines = single(returns_on: F64) | batch(return_days: List<F64>)
+
+pub data Failure { day: F64, machines: Machines } where machines.all_return_from(day)
+
+fn Machines.all_return_from(self, day: F64) -> Bool {
+  match self {
+    :single(back) => day <= back
+    :batch(return_days) => return_days.all(back => day <= back)
+  }
+}
+
+pub spec fn Failure.return_days(self) -> [F64] {
+  match @machines {
+    :single(back) => [back]
+    :batch(return_days) => return_days
+  }
+}
 
 // The spares that are on the shelf on this day, if the site owns `stock` of them. `away` has the
 // return day of each machine that was in repair at the start. Each of those took a spare, as did
-// each earlier failure, and each finished repair put one back.
+// each machine of an earlier failure, and each finished repair put one back.
 spec fn on_shelf(stock: Int, away: [F64], earlier: [Failure], day: F64) -> Int {
-  repaired = away.count(back => back <= day) + earlier.count(failure => failure.returns_on <= day)
-  stock - away.size - earlier.size + repaired
+  taken = away + earlier.flat_map(failure => failure.return_days())
+  stock - taken.size + taken.count(back => back <= day)
 }
 
-// Whether one of the period's own failures finds no spare on the shelf.
+// Whether one of the period's own failures finds fewer spares on the shelf than the machines that
+// it takes down.
 pub spec fn runs_short(stock: Int, away: [F64], failures: [Failure]) -> Bool {
-  any at in 0..failures.size { on_shelf(stock, away, failures[..at], failures[at].day) <= 0 }
+  any at in 0..failures.size {
+    on_shelf(stock, away, failures[..at], failures[at].day) < failures[at].return_days().size
+  }
 }
 
 // The spares that a period has needed, from its first failure on. For each, it holds the day on
@@ -47,7 +66,11 @@ pub fn Shelf.new(take away: List<F64>, first: Failure) -> Shelf {
 
   var return_days = away
   return_days.retain(back => back > first.day)
-  return_days.push(first.returns_on)
+  match first.machines {
+    :single(back) => return_days.push(back)
+    :batch(days) => return_days.extend(days)
+  }
+
   Shelf {
     return_days: Heap.of(return_days, (a, b) => a < b),
     today: first.day,
@@ -64,8 +87,9 @@ pub fn Shelf.spares_needed(self) -> Size {
   @return_days.size
 }
 
-// Replaces a machine that fails, with a repaired one if any is back, and else with one more spare.
-pub fn Shelf.replace_machine(edit self, failure: Failure) {
+// Replaces each machine that fails, with a repaired one if any is back, and else with one more
+// spare.
+pub fn Shelf.replace_machines(edit self, failure: Failure) {
   require failure.day >= @today
   claim identical(@failures, old @failures + [failure])
   claim identical(@away_at_start, old @away_at_start)
@@ -73,32 +97,39 @@ pub fn Shelf.replace_machine(edit self, failure: Failure) {
   spec before = @return_days.items()
   spec away = before.count(back => back > failure.day)
 
-  // `away` machines are in repair, and the heap grows just when they account for every spare.
+  // `away` machines are in repair, and the heap grows just when they and the failure's machines
+  // outnumber the spares.
   prove away == -on_shelf(0, @away_at_start, @failures, failure.day)
-  proof heap_root_is_minimum(before, (a, b) => a < b)
-  if @return_days.peek() is some(earliest) and earliest <= failure.day {
-    prove away < before.size
-    @return_days.replace_first(failure.returns_on, (a, b) => a < b)
-    prove every day: F64 {
-      if day >= failure.day {
-        @return_days.items().count(back => back > day)
-          == before.count(back => back > day) + Int(failure.returns_on > day)
-      }
-    }
-  } else {
-    prove away == before.size
-    @return_days.push(failure.returns_on, (a, b) => a < b)
-    prove every day: F64 {
-      @return_days.items().count(back => back > day)
-        == before.count(back => back > day) + Int(failure.returns_on > day)
-    }
+  match failure.machines {
+    :single(back) => replace_one(edit @return_days, failure.day, back)
+    :batch(days) => replace_batch(edit @return_days, failure.day, days)
   }
 
   prove every stock: Size {
     runs_short(stock, @away_at_start, @failures + [failure])
-      == (runs_short(stock, @away_at_start, @failures) or stock <= away)
+      == (runs_short(stock, @away_at_start, @failures) or stock < away + failure.return_days().size)
   }
 
   @today = failure.day
   @failures = proof_only(@failures + [failure])
+}
+
+fn replace_one(edit return_days: Heap<F64>, today: F64, returns_on: F64) {
+  if return_days.peek() is some(earliest) and earliest <= today {
+    return_days.replace_first(returns_on, (a, b) => a < b)
+  } else {
+    return_days.push(returns_on, (a, b) => a < b)
+  }
+}
+
+// It takes all of the repaired machines before it adds any of the batch's, so that one with an
+// instant repair can't serve its own batch.
+fn replace_batch(edit return_days: Heap<F64>, today: F64, batch: [F64]) {
+  var reused = 0
+  while reused < batch.size and return_days.peek() is some(earliest) and earliest <= today {
+    return_days.pop((a, b) => a < b)
+    reused += 1
+  }
+
+  for back in batch { return_days.push(back, (a, b) => a < b) }
 }
