@@ -5,7 +5,7 @@
 // therefore answers for every stock level at once: it has a shortage just when the stock is less
 // than the most machines that were in repair just after one of its failures.
 import random { Rng }
-import ./shelf { Failure, Shelf, runs_short }
+import ./shelf { Failure, Machines, Shelf, runs_short }
 
 pub const days_in_year = 365
 
@@ -61,6 +61,19 @@ pub type Servers = Int where it >= 1, "has to be at least 1"
 // The mean number of failures in a year for one running server.
 pub type FailureRate = F64 where it >= 0.0
 
+// One kind of failure that takes down several servers at one moment. Each size from `smallest` to
+// `largest` is equally likely.
+pub data Batch {
+  smallest: Servers,
+  largest: Servers,
+  every: Days,             // the mean time between these batches at the whole site
+  repair: Repair? = none,  // the fleet's is used if there's none
+} where smallest <= largest and every > 0.0
+
+pub fn Batch.per_day(self) -> F64 { 1.0 / @every }
+
+pub fn Batch.machines_per_day(self) -> F64 { (F64(@smallest) + F64(@largest)) / 2.0 * @per_day() }
+
 // A period begins with nothing in repair, or at a random moment of a site that has long been
 // running.
 pub type Start = full | running
@@ -71,22 +84,33 @@ pub data Fleet {
   repair: Repair,
   period: Days,
   start: Start = :full,
+  batches: List<Batch> = [],
 }
 
-pub fn Fleet.failures_per_day(self) -> F64 { F64(@servers) * @failure_rate / F64(days_in_year) }
+pub fn Fleet.repair_of(self, batch: Batch) -> Repair { batch.repair else @repair }
 
-pub fn Fleet.failures_per_period(self) -> F64 { @failures_per_day() * @period }
+pub fn Fleet.singles_per_day(self) -> F64 { F64(@servers) * @failure_rate / F64(days_in_year) }
+
+// A batch counts once here, whatever its size.
+pub fn Fleet.failures_per_day(self) -> F64 {
+  @singles_per_day() + @batches.sum(batch => batch.per_day())
+}
+
+// The mean number of machines that fail in a period, singly or in batches.
+pub fn Fleet.machines_per_period(self) -> F64 {
+  (@singles_per_day() + @batches.sum(batch => batch.machines_per_day())) * @period
+}
 
 // The mean number of machines that are in repair as the period begins.
 pub fn Fleet.expected_away(self) -> F64 {
   match @start {
     :full => 0.0
-    :running => @failures_per_day() * @repair.mean()
+    :running => @singles_per_day() * @repair.mean()
   }
 }
 
 // A machine that's away at the start is as much work as one of the period's own failures.
-pub fn Fleet.failures_to_simulate(self) -> F64 { @failures_per_period() + @expected_away() }
+pub fn Fleet.failures_to_simulate(self) -> F64 { @machines_per_period() + @expected_away() }
 
 // Whether a mean repair, and a mean gap between failures, both survive being added to the day.
 pub spec fn Fleet.keeps_time(self) -> Bool {
@@ -107,7 +131,7 @@ spec fn Fleet.clock_keeps(self, length: F64) -> Bool {
 spec fn is_ordinary(number: F64) -> Bool { 1e-25 <= number <= 1e25 }
 
 pub proof fn limits_keep_time(fleet: Fleet) {
-  require not (fleet.failures_per_period() > most_failures)
+  require not (fleet.machines_per_period() > most_failures)
   require not (0.0 < fleet.repair.mean() < fleet.period / most_repair_lengths)
   claim fleet.keeps_time()
 
@@ -134,16 +158,49 @@ fn Fleet.draw_away(self, edit rng: Rng) -> List<F64> {
   return_days
 }
 
-// Draws the failure that comes next after this day. Returns none if the period ends first.
-fn Fleet.next_failure(self, today: F64, edit rng: Rng) -> Failure? {
+// Draws which kind of batch a failure is, in proportion to their rates, or none for a single one.
+// `rate` is the fleet's failures per day.
+fn Fleet.draw_kind(self, rate: F64, edit rng: Rng) -> Batch? {
+  // With no batches it takes nothing from the stream, or old seeds would give new reports.
+  claim if @batches.is_empty() { result is none and identical(rng, old rng) }
+
+  last = try @batches.last()
+  var left = rate * rng.float() - @singles_per_day()
+  if left < 0.0 { return none }
+
+  // The last kind takes whatever rounding leaves over.
+  for batch in @batches[..@batches.size - 1] {
+    left -= batch.per_day()
+    if left < 0.0 { return batch }
+  }
+
+  last
+}
+
+// Draws the machines of a batch that fails on this day.
+fn Fleet.draw_batch(self, batch: Batch, day: F64, edit rng: Rng) -> Machines {
+  claim result is :batch(return_days) and batch.smallest <= return_days.size <= batch.largest
+
+  repair = @repair_of(batch)
+  size = rng.between(batch.smallest, batch.largest)
+  :batch(List.filled_by(size, _ => day + repair.draw(edit rng)))
+}
+
+// Draws the failure that comes next after this day. Returns none if the period ends first. Single
+// failures and batches together come at one steady rate, which is the sum of theirs.
+fn Fleet.next_failure(self, rate: F64, today: F64, edit rng: Rng) -> Failure? {
   claim if result is some(failure) { failure.day < @period }
 
-  rate = @failures_per_day()
   if rate == 0.0 { return none }
 
   day = today + unit_exponential(edit rng) / rate
   if day >= @period { return none }
-  Failure { day, machines: :single(day + @repair.draw(edit rng)) }
+  machines: Machines = match @draw_kind(rate, edit rng) {
+    none => :single(day + @repair.draw(edit rng))
+    some(batch) => @draw_batch(batch, day, edit rng)
+  }
+
+  Failure { day, machines }
 }
 
 // Simulates one period, and returns the fewest spares that would have seen it through.
@@ -159,9 +216,10 @@ pub fn Fleet.spares_needed(self, edit rng: Rng) -> Size {
   // It draws failures until there are no more.
   claim last Fleet.next_failure returned none
 
-  first = @next_failure(0.0, edit rng) else return 0
+  rate = @failures_per_day()
+  first = @next_failure(rate, 0.0, edit rng) else return 0
   var shelf = Shelf(@draw_away(edit rng), first)
-  while @next_failure(shelf.today, edit rng) is some(failure) {
+  while @next_failure(rate, shelf.today, edit rng) is some(failure) {
     invariant identical(shelf.failures, drawn_failures())
 
     shelf.replace_machines(failure)

@@ -243,3 +243,89 @@ test "what's left of a repair is within its window, at any scale" (window: Windo
     expect 0.0 <= repair.draw_remainder(edit rng) <= window.longest
   }
 }
+
+fn batch_of(smallest: Int, largest: Int, every: F64, repair: Repair? = none) -> Batch {
+  Batch { smallest, largest, every, repair }
+}
+
+// The ticket's --batch 5..15/90d.
+const batch_fleet = Fleet {
+  servers: 1_000,
+  failure_rate: 0.05,
+  repair: :exponential(30.0),
+  period: 30.0,
+  batches: [batch_of(5, 15, 90.0)],
+}
+
+test "with batches and a full shelf, the chances are those that the ticket gives" {
+  (stock, truth) = each((10, 0.1974), (20, 0.0214), (30, 0.0016))
+  expect_chance(batch_fleet, stock, truth)
+}
+
+test "with instant repairs, a stock runs short just when a larger batch comes" {
+  // A period has 1 batch of each size from 2 to 4 on average, and half a batch of 6.
+  (stock, larger) = each((0, 3.5), (1, 3.5), (2, 2.5), (3, 1.5), (4, 0.5), (5, 0.5), (6, 0.0))
+  batches = [batch_of(2, 4, 100.0 / 3.0), batch_of(6, 6, 200.0)]
+  fleet = Fleet { ..small_fleet(:fixed(0.0)), failure_rate: 0.0, batches }
+  expect_chance(fleet, stock, 1.0 - (-larger).exp())
+}
+
+test "each machine of a batch draws its own repair, of the batch's kind or else the fleet's" {
+  fleet = small_fleet(:uniform(Window { shortest: 1.0, longest: 2.0 }))
+  own = Repair.uniform(Window { shortest: 7.0, longest: 8.0 })
+  (batch, soonest) = each((batch_of(50, 50, 1.0), 11.0), (batch_of(50, 50, 1.0, own), 17.0))
+  var rng = random.new(1)
+  :batch(return_days) = fleet.draw_batch(batch, 10.0, edit rng) else panic("not a batch")
+  expect return_days.all(back => soonest <= back <= soonest + 1.0)
+  expect Set.of(return_days.map(back => back.bits())).size == 50
+}
+
+// Simulates a site that has a full shelf on the day `since`, straight from the ticket's words.
+// Single failures and each kind of batch have a clock of their own. Returns the most machines away
+// just after one of the period's failures.
+fn needed_since(since: F64, fleet: Fleet, edit rng: Rng) -> Int {
+  var kinds = copy fleet.batches, failures = List<(F64, Batch)>()
+  if fleet.failure_rate > 0.0 {
+    kinds.push(batch_of(1, 1, 365.0 / (F64(fleet.servers) * fleet.failure_rate)))
+  }
+
+  for kind in kinds {
+    var day = since + kind.every * unit_exponential(edit rng)
+    while day < fleet.period {
+      failures.push((day, kind))
+      day += kind.every * unit_exponential(edit rng)
+    }
+  }
+
+  failures.sort_by(failure => failure.0)
+  var away = List<F64>(), most = 0
+  for (day, kind) in failures {
+    away.retain(back => back > day)
+    for _ in 0..kind.smallest + rng.below(kind.largest - kind.smallest + 1) {
+      away.push(day + (kind.repair else fleet.repair).draw(edit rng))
+    }
+
+    if day >= 0.0 { most = max(most, away.size) }
+  }
+
+  most
+}
+
+// Single failures and three kinds of batch, each with a rate of its own.
+fn mixed_fleet(repair: Repair) -> Fleet {
+  batches = [
+    batch_of(1, 4, 80.0, repair),
+    batch_of(3, 3, 150.0),
+    batch_of(2, 5, 200.0, :fixed(0.0)),
+  ]
+  Fleet { ..small_fleet(:exponential(10.0)), period: 60.0, batches }
+}
+
+test "several kinds of batch agree with a simulation that gives each its own clock" {
+  set_time_limit(120s)
+  fleet = mixed_fleet(each(slow_repairs))
+  var rng = random.new(1)
+  simulated = List.filled_by(20_000, _ => fleet.spares_needed(edit rng))
+  modeled = List.filled_by(20_000, _ => needed_since(0.0, fleet, edit rng))
+  expect_same_chances(simulated, modeled)
+}

@@ -51,7 +51,7 @@ fn read_study() -> Study {
     start: options.start,
   }
 
-  if fleet.failures_per_period() > most_failures {
+  if fleet.machines_per_period() > most_failures {
     fail cli.invalid("spares", "over a trillion failures in one period are too many to simulate")
   }
 

@@ -25,7 +25,7 @@ pub fn default_levels(fleet: Fleet, target: Target) -> Levels {
 
   // The chance of a shortage is at most the expected failures, times the chance that one of them
   // finds every spare in use. So it's enough for that second chance to be exp(-rarity).
-  rarity = (fleet.failures_per_period() / (F64(target) / 100.0 / 10.0)).ln()
+  rarity = (fleet.failures_per_day() * fleet.period / (F64(target) / 100.0 / 10.0)).ln()
   if rarity <= 0.0 { return Levels { lowest: 0, highest: 0 } }
 
   // The number in repair is Poisson, with a mean of at most `load`. This is Bernstein's bound on
