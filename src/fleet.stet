@@ -54,6 +54,33 @@ fn Repair.draw_remainder(self, edit rng: Rng) -> F64 {
   }
 }
 
+// How a past batch stands now. Each of its machines is still away with the same chance, and draws
+// what's left of its repair from `left`, independently of the others.
+data Progress { still_away: F64, left: Repair }
+
+// Draws how far along a batch is, given that one of its machines is found away at a random moment.
+fn Repair.draw_progress(self, edit rng: Rng) -> Progress {
+  require @mean() > 0.0
+
+  match self {
+    :fixed(_) => Progress { still_away: 1.0, left: :fixed(@draw_remainder(edit rng)) }
+    :uniform(window) => {
+      // The part of a caught repair that's over is spread just as the part that's left is.
+      age = @draw_remainder(edit rng)
+      left = Window { shortest: max(window.shortest - age, 0.0), longest: window.longest - age }
+      still_away = if age <= window.shortest {
+        1.0
+      } else {
+        left.longest / (window.longest - window.shortest)
+      }
+
+      Progress { still_away, left: :uniform(left) }
+    }
+    // The age is exponential, which makes the chance of outlasting it uniform.
+    :exponential(_) => Progress { still_away: rng.float(), left: self }
+  }
+}
+
 fn unit_exponential(edit rng: Rng) -> F64 { -(1.0 - rng.float()).ln() }
 
 pub type Servers = Int where it >= 1, "has to be at least 1"
@@ -106,6 +133,7 @@ pub fn Fleet.expected_away(self) -> F64 {
   match @start {
     :full => 0.0
     :running => @singles_per_day() * @repair.mean()
+      + @batches.sum(batch => batch.machines_per_day() * @repair_of(batch).mean())
   }
 }
 
@@ -138,24 +166,54 @@ pub proof fn limits_keep_time(fleet: Fleet) {
   prove fleet.clock_keeps(fleet.repair.mean())
 }
 
-// Draws the return day of each machine that's in repair as the period begins. At a running site,
-// their number is Poisson, and what's left of each repair is independent of the others.
+// Draws the return day of each machine that's in repair as the period begins.
 fn Fleet.draw_away(self, edit rng: Rng) -> List<F64> {
   // A full start takes nothing from the stream, or old seeds would give new reports.
   claim if @start == :full { result.is_empty() and identical(rng, old rng) }
 
   var return_days = List<F64>()
-  expected = @expected_away()
-  if expected == 0.0 { return return_days }
+  if @start == :full { return return_days }
 
-  // The number of unit exponentials that fit in a length is Poisson, with that length as its mean.
-  var total = unit_exponential(edit rng)
-  while total < expected {
-    return_days.push(@repair.draw_remainder(edit rng))
-    total += unit_exponential(edit rng)
+  // The number from single failures is Poisson, and their repairs are independent of each other.
+  repeat_poisson(@singles_per_day() * @repair.mean(), edit rng, (edit each) => {
+    return_days.push(@repair.draw_remainder(edit each))
+  })
+
+  for batch in @batches {
+    batch.add_away(@repair_of(batch), edit return_days, edit rng)
   }
 
   return_days
+}
+
+// Adds the return days of the machines that are still away from all past batches of this kind.
+//
+// There's no end to the past batches, so this draws only those that have a machine away. Think of a
+// batch as `largest` numbered places, which its machines fill from the first. It draws the places
+// that would be away if they were filled, and keeps one only if it's filled and no earlier place of
+// its batch is away. That finds each batch exactly once, by its first machine that's away.
+fn Batch.add_away(self, repair: Repair, edit return_days: List<F64>, edit rng: Rng) {
+  repeat_poisson(@per_day() * repair.mean() * F64(@largest), edit rng, (edit each) => {
+    (place, size) = (each.below(@largest), each.between(@smallest, @largest))
+    Progress { still_away, left } = repair.draw_progress(edit each)
+    if place < size and each.chance((1.0 - still_away).pow(F64(place))) {
+      return_days.push(left.draw(edit each))
+      for _ in place + 1..size {
+        if each.chance(still_away) { return_days.push(left.draw(edit each)) }
+      }
+    }
+  })
+}
+
+// Calls `action` a Poisson number of times. That's how many unit exponentials fit in the mean.
+fn repeat_poisson(mean: F64, edit rng: Rng, action: fn(edit Rng)) {
+  if mean == 0.0 { return }
+
+  var total = unit_exponential(edit rng)
+  while total < mean {
+    action(edit rng)
+    total += unit_exponential(edit rng)
+  }
 }
 
 // Draws which kind of batch a failure is, in proportion to their rates, or none for a single one.

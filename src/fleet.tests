@@ -329,3 +329,66 @@ test "several kinds of batch agree with a simulation that gives each its own clo
   modeled = List.filled_by(20_000, _ => needed_since(0.0, fleet, edit rng))
   expect_same_chances(simulated, modeled)
 }
+
+test "with batches at a running site, the chances are those that the ticket gives" {
+  (stock, truth) = each((10, 0.4133), (20, 0.0877), (30, 0.0095))
+  expect_chance(Fleet { ..batch_fleet, start: :running }, stock, truth)
+}
+
+test "with only batches at a running site, the chances are those that the ticket gives" {
+  (stock, truth) = each((15, 0.176), (20, 0.130), (30, 0.059))
+  batches = [batch_of(10, 10, 20.0, :uniform(Window { shortest: 10.0, longest: 50.0 }))]
+  fleet = Fleet { ..batch_fleet, failure_rate: 0.0, period: 5.0, start: :running, batches }
+  expect_chance(fleet, stock, truth)
+}
+
+test "with batches, a running start agrees with a site that has really been run for a long time" {
+  set_time_limit(120s)
+  fleet = Fleet { ..mixed_fleet(each(slow_repairs)), start: :running }
+  var rng = random.new(1)
+  simulated = List.filled_by(20_000, _ => fleet.spares_needed(edit rng))
+  modeled = List.filled_by(20_000, _ => needed_since(-750.0, fleet, edit rng))
+  expect_same_chances(simulated, modeled)
+}
+
+// The mean would be right even if each machine had failed alone. The chance of none is what shows
+// that a batch's machines are away together.
+test "the machines of past batches that are away on a later day have the exact chances" {
+  set_time_limit(120s)
+  repair = each(slow_repairs)
+  (smallest, largest) = each((1, 1), (2, 9), (30, 30))
+  batches = [batch_of(smallest, largest, 100.0)]
+  fleet = Fleet { ..small_fleet(repair), failure_rate: 0.0, start: :running, batches }
+  var rng = random.new(1)
+  starts = List.filled_by(20_000, _ => fleet.draw_away(edit rng))
+  for day in [0.0, 30.0, 60.0, 110.0] {
+    // These add up each age and size: the machines away, their square, and the batches with any.
+    var mean = 0.0, variance = 0.0, batches_away = 0.0
+    for age in 0..1_000 {
+      chance = outlasts(repair, F64(age) + 0.5 + day)
+      rate = 0.01 / F64(largest - smallest + 1)
+      for size in smallest..=largest {
+        away = F64(size) * chance
+        mean += rate * away
+        variance += rate * away * (1.0 - chance + away)
+        batches_away += rate * (1.0 - (1.0 - chance).powi(size))
+      }
+    }
+
+    counts = starts.map(away => away.count(back => back > day))
+    expect (F64(counts.sum()) / 20_000.0 - mean).abs() <= 4.0 * (variance / 20_000.0).sqrt()
+
+    truth = (-batches_away).exp()
+    share = F64(counts.count(each => each == 0)) / 20_000.0
+    expect (share - truth).abs() <= 4.0 * (truth * (1.0 - truth) / 20_000.0).sqrt()
+  }
+}
+
+test "a past batch has a chance and days to go, at any scale" (repair: Repair, seed: u64) {
+  var rng = random.new(seed)
+  if repair.mean() > 0.0 {
+    progress = repair.draw_progress(edit rng)
+    expect 0.0 <= progress.still_away <= 1.0
+    expect progress.left.draw(edit rng) >= 0.0
+  }
+}
