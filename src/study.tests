@@ -1,5 +1,5 @@
 import ./chance { Percent }
-import ./fleet { Repair, Start, Window }
+import ./fleet { Batch, Start, Window }
 
 // No repair ends within the period, so the spares needed are the failures, whose mean is 2.
 const poisson_study = Study {
@@ -86,19 +86,45 @@ const running_fleet = Fleet {
   start: :running,
 }
 
-// That fleet's true chance of a shortage, in percent. This steps through the chance that each
-// number of machines is away, with no shortage yet. It starts as Poisson, and may start above the
+// The same, with 2 to 4 machines failing together every 100 days.
+const batch_fleet = Fleet {
+  ..running_fleet,
+  batches: [Batch { smallest: 2, largest: 4, every: 100.0 }],
+}
+
+// The true chance of a shortage for those two fleets, in percent. This steps through the chance
+// that each number of machines is away, with no shortage yet. A running site may start above the
 // stock.
-fn running_chance(stock: Int) -> F64 {
+fn markov_chance(fleet: Fleet, stock: Int) -> F64 {
+  // Each is how many machines fail together, and how often in a day.
+  var failures: List<(Int, F64)> = [(1, 1.0 / 25.0)]
+  if not fleet.batches.is_empty() {
+    failures.extend([(2, 0.01 / 3.0), (3, 0.01 / 3.0), (4, 0.01 / 3.0)])
+  }
+
+  var chances = List.filled_by(30, away => if away == 0 { 1.0 } else { 0.0 })
+  if fleet.start == :running {
+    // In the long run, the count falls below each number as often as it rises to it or past it.
+    for away in 1..chances.size {
+      rises = failures.sum(((size, rate)) => rate * chances[max(away - size, 0)..away].sum())
+      chances[away] = rises * 50.0 / F64(away)
+    }
+
+    total = chances.sum()
+    chances = chances.map(chance => chance / total)
+  }
+
   step = 0.01
-  var chances = List.filled_by(20, away => (-2.0).exp() * (2.0).powi(away) / F64(away + 1).gamma())
   for _ in 0..3_000 {
-    var next = List.filled(chances.size, 0.0)
+    var next = copy chances
     for away, chance in chances {
-      (failure, repair) = (step / 25.0, F64(away) * step / 50.0)
-      next[away] += chance * (1.0 - failure - repair)
-      if away < stock { next[away + 1] += chance * failure }
+      repair = F64(away) * step / 50.0
+      next[away] -= chance * repair
       if away > 0 { next[away - 1] += chance * repair }
+      for (size, rate) in failures {
+        next[away] -= chance * rate * step
+        if away + size <= stock { next[away + size] += chance * rate * step }
+      }
     }
 
     chances = next
@@ -107,13 +133,14 @@ fn running_chance(stock: Int) -> F64 {
   100.0 * (1.0 - chances.sum())
 }
 
-test "at a running site, the ranges hold the true chances as often as the confidence says" {
+test "with a running site or batches, the ranges hold the true chances as the confidence says" {
   set_time_limit(120s)
-  truths = List.filled_by(8, running_chance)
+  fleet = each(running_fleet, batch_fleet, Fleet { ..batch_fleet, start: :full })
+  truths = List.filled_by(8, stock => markov_chance(fleet, stock))
   target = Percent.read(truths[4].to_fixed(9)) else panic("a chance is a percentage")
   var wrong_reports = 0
   for seed in 0..100 {
-    study = Study { ..poisson_study, fleet: running_fleet, target, budget: 3_200, seed: u64(seed) }
+    study = Study { ..poisson_study, fleet, target, budget: 3_200, seed: u64(seed) }
     is_wrong = study.run().rows.any(row => {
       F64(row.bounds.low) > truths[row.levels.highest]
         or F64(row.bounds.high) < truths[row.levels.lowest]
@@ -162,4 +189,35 @@ test "at a running site, the default levels run from 0 to one that's well clear 
 test "a fleet that hardly ever fails is tried only with no spares" {
   fleet = Fleet { ..poisson_study.fleet, failure_rate: each(0.0, 1e-6), start: each(Start.all) }
   expect default_levels(fleet, 1) == Levels { lowest: 0, highest: 0 }
+}
+
+test "with batches, the default levels run from 0 to one that's well clear of the target" {
+  set_time_limit(120s)
+  repair = each(Repair.fixed(0.0), Repair.fixed(200.0), Repair.exponential(100.0))
+  (smallest, largest, every) = each((1, 1, 5.0), (5, 15, 10.0), (60, 60, 1_000.0), (1, 70, 60.0))
+  batches = [
+    Batch { smallest, largest, every, repair },
+    Batch { smallest: 2, largest: 2, every: 99.0 },
+  ]
+  fleet = Fleet { ..running_fleet, failure_rate: each(0.0, 0.2), start: each(Start.all), batches }
+  levels = default_levels(fleet, 10)
+  expect levels.lowest == 0
+
+  var tally = Tally()
+  tally.sample_until(fleet, 1, 1_000)
+  expect tally.shortages(levels.highest) <= 10
+}
+
+test "a batch that's larger than any stock takes the default levels as high as they go" {
+  vast = Batch { smallest: 1, largest: Int.max_value(), every: 1e30 }
+  fleet = Fleet {
+    ..poisson_study.fleet,
+    servers: Int.max_value(),
+    failure_rate: 1e-18,
+    batches: [vast],
+  }
+
+  levels = default_levels(fleet, 10)
+  expect levels == Levels { lowest: 0, highest: Size.largest() }
+  expect findings.recommend(Study { ..poisson_study, fleet, levels }.run().rows, 10) is not none
 }
