@@ -1,8 +1,8 @@
-// How a planner writes percentages, lengths of time, repair times and stock levels. Units are never
-// optional, since a bare 0.5 could mean 0.5% or 50%.
+// How a planner writes percentages, lengths of time, repair times, batches and stock levels. Units
+// are never optional, since a bare 0.5 could mean 0.5% or 50%.
 import big
 import ./chance { Percent }
-import ./fleet { Days, Repair, Window }
+import ./fleet { Batch, Days, Repair, Servers, Window }
 import ./tally { Levels }
 
 // Such as 2.5%.
@@ -90,6 +90,34 @@ fn read_repair(text: Str) -> Repair? {
   if (try read_exact_hours(from)) > (try read_exact_hours(to)) { return none }
   :uniform(Window { shortest: longest, longest })
 }
+
+// Such as 20/10y or 5..15/90d/exp:30d.
+pub data BatchKind { batch: Batch }
+
+pub BatchKind is Shown, FromText {
+  misfit = "has to be SIZE/EVERY or SIZE/EVERY/REPAIR, with a SIZE from 1 and an EVERY longer than 0, such as 20/10y or 5..15/90d/exp:30d"
+
+  fn text(self) -> Text {
+    own_repair = if @batch.repair is some(repair) { "/{RepairTimes { repair }}" } else { "" }
+    "{@batch.smallest}..{@batch.largest}/{@batch.every}d{own_repair}"
+  }
+
+  fn read(text: Str) -> BatchKind? { BatchKind { batch: try read_batch(text) } }
+}
+
+fn read_batch(text: Str) -> Batch? {
+  (sizes, some(times)) = text.cut('/') else return none
+  (from, to) = cut_range(sizes)
+  (smallest, largest) = (try read_servers(from), try read_servers(to else from))
+  (gap, own_repair) = times.cut('/')
+  every = try read_days(gap)
+  if smallest > largest or every == 0.0 { return none }
+
+  repair: Repair? = if own_repair is some(typed) { try read_repair(typed) } else { none }
+  Batch { smallest, largest, every, repair }
+}
+
+fn read_servers(text: Str) -> Servers? { Servers.of(try text.parse_digits(10)) }
 
 // Such as 8 or 5..12.
 pub data Candidates { levels: Levels }

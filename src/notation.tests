@@ -76,6 +76,44 @@ fn expect_window(from: Str, to: Str) {
     and window.longest == days_in(to)
 }
 
+test "a batch has a size or a range of them, a mean gap, and perhaps its own repair" {
+  expect BatchKind.read("20/10y")?.batch == Batch { smallest: 20, largest: 20, every: 3_650.0 }
+  expect BatchKind.read("5..15/90d/exp:30d")?.batch
+    == Batch { smallest: 5, largest: 15, every: 90.0, repair: :exponential(30.0) }
+  expect BatchKind.read("1..1/12h/0.1w..0.7d")?.batch.repair
+    == RepairTimes.read("0.7d..0.7d")?.repair
+}
+
+test "a batch of any other form is refused" {
+  expect BatchKind.read(
+    each("", "20", "20/", "/1y", "20//7d", "20/1y/", "20/1y/7d/", "20/1y/7d/7d")
+  ) is none
+
+  size = each(
+    "0",
+    "0..5",
+    "-1",
+    "6..5",
+    "5..",
+    "..5",
+    "1...5",
+    "1..2..3",
+    "2.5",
+    "1,000",
+    "9".repeat(20),
+  )
+  expect BatchKind.read("{size}/1y") is none
+}
+
+test "a batch's times are refused where a period or a repair would be" {
+  times = each("0d", "1e-999d", "-1d", "10", "infd", "1d..2d", "exp:1d", "1y/7", "1y/2w..3d")
+  expect BatchKind.read("20/{times}") is none
+}
+
+test "a batch that's printed reads back the same" (kind: BatchKind) {
+  expect BatchKind.read("{kind}") == kind
+}
+
 test "candidates are one level or a range" {
   expect Candidates.read("8")?.levels == Levels { lowest: 8, highest: 8 }
   expect Candidates.read("0..12")?.levels == Levels { lowest: 0, highest: 12 }
@@ -89,4 +127,5 @@ test "what's printed reads back the same" (percentage: Percentage, candidates: C
 
 test "no text makes a reader panic" (text: Text) {
   _ = (Percentage.read(text), Span.read(text), RepairTimes.read(text), Candidates.read(text))
+  _ = (BatchKind.read(text), BatchKind.read("{text}/1d"), BatchKind.read("1/{text}"))
 }
