@@ -13,7 +13,7 @@ pub const days_in_year = 365
 pub const most_failures = 1e12
 
 // In a period that's many more repairs long than this, the repairs would be lost to rounding.
-pub const most_repair_lengths = 1e12
+const most_repair_lengths = 1e12
 
 pub type Days = F64 where it >= 0.0 and it.is_finite()
 
@@ -140,10 +140,16 @@ pub fn Fleet.expected_away(self) -> F64 {
 // A machine that's away at the start is as much work as one of the period's own failures.
 pub fn Fleet.failures_to_simulate(self) -> F64 { @machines_per_period() + @expected_away() }
 
-// Whether a mean repair, and a mean gap between failures, both survive being added to the day.
+pub fn Fleet.is_too_short(self, repair: Repair) -> Bool {
+  0.0 < repair.mean() < @period / most_repair_lengths
+}
+
+// Whether each mean repair, and the mean gap between failures, all survive being added to the day.
 pub spec fn Fleet.keeps_time(self) -> Bool {
   rate = @failures_per_day()
-  @clock_keeps(@repair.mean()) and if is_ordinary(rate) { @clock_keeps(1.0 / rate) }
+  @clock_keeps(@repair.mean())
+    and (every batch in @batches { @clock_keeps(@repair_of(batch).mean()) })
+    and if is_ordinary(rate) { @clock_keeps(1.0 / rate) }
 }
 
 // Whether adding this length to any day of the period moves it on by that, to within a thousandth.
@@ -160,7 +166,8 @@ spec fn is_ordinary(number: F64) -> Bool { 1e-25 <= number <= 1e25 }
 
 pub proof fn limits_keep_time(fleet: Fleet) {
   require not (fleet.machines_per_period() > most_failures)
-  require not (0.0 < fleet.repair.mean() < fleet.period / most_repair_lengths)
+  require not fleet.is_too_short(fleet.repair)
+  require every batch in fleet.batches { not fleet.is_too_short(fleet.repair_of(batch)) }
   claim fleet.keeps_time()
 
   prove fleet.clock_keeps(fleet.repair.mean())

@@ -3,8 +3,8 @@ import cli
 import io
 import ./confidence { Trials }
 import ./findings
-import ./fleet { Fleet, Servers, Start, limits_keep_time, most_failures, most_repair_lengths }
-import ./notation { Candidates, Percentage, RepairTimes, Span }
+import ./fleet { Fleet, Servers, Start, limits_keep_time, most_failures }
+import ./notation { BatchKind, Candidates, Percentage, RepairTimes, Span }
 import ./report
 import ./study { Study, default_levels }
 
@@ -17,11 +17,15 @@ type Period = Span where it.days > 0.0, "has to be longer than 0"
 
 // Simulates server failures and repairs to find how many spares are enough.
 // If the site is already in service, pass --start running, or the risk may look too low.
+// If servers also fail together, pass a --batch SIZE/EVERY or SIZE/EVERY/REPAIR for each kind.
+// SIZE is how many fail at once (20, or evenly from 5..15), EVERY is the mean time between such
+// batches at the whole site, and REPAIR is written like --repair, which is its default.
 // Exits with 0 if it recommends a level, and with 1 if no level was shown to be sufficient.
 data Options {
   servers: Servers,  // how many servers are running
   failure_rate: Rate,  // failures of one server in a year, such as 4%
   repair: RepairTimes,  // repair time: always 7d, evenly from 3d..10d, or exp:7d on average
+  batches: List<BatchKind>,  // servers that fail together, such as 20/10y or 5..15/90d/exp:30d
   period: Period,  // the planning period, such as 36h, 90d, 2w or 1.5y
   start: Start = :full,  // a new site's full shelf, or a running site with repairs under way
   target: Probability,  // the highest acceptable chance of a shortage, such as 1%
@@ -34,6 +38,7 @@ data Options {
 Options is cli.Cli {
   failure_rate as "--failure-rate PERCENT",
   repair as "--repair TIMES",
+  batches as "--batch KIND",
   period as "--period TIME",
   start as "--start STATE",
   target as "--target PERCENT",
@@ -49,6 +54,11 @@ fn read_study() -> Study {
     repair: options.repair.repair,
     period: options.period.days,
     start: options.start,
+    batches: options.batches.map(kind => kind.batch),
+  }
+
+  if fleet.batches.any(batch => batch.largest > fleet.servers) {
+    fail cli.invalid("spares", "--batch: SIZE can't be more than --servers")
   }
 
   if fleet.machines_per_period() > most_failures {
@@ -62,8 +72,15 @@ fn read_study() -> Study {
     )
   }
 
-  if 0.0 < fleet.repair.mean() < fleet.period / most_repair_lengths {
+  if fleet.is_too_short(fleet.repair) {
     fail cli.invalid("spares", "a repair under a trillionth of the period is too short to simulate")
+  }
+
+  if fleet.batches.any(batch => fleet.is_too_short(fleet.repair_of(batch))) {
+    fail cli.invalid(
+      "spares",
+      "--batch: a repair under a trillionth of the period is too short to simulate",
+    )
   }
 
   proof limits_keep_time(fleet)

@@ -370,6 +370,207 @@ test "a range's ends may be the same time in different units" with scenarios {
   })
 }
 
+test "a batch needs a spare for each of its machines, even with instant repairs" with scenarios {
+  expected = """
+    Servers     365, with a failure rate of 100% a year
+    Repairs     always 0 days
+    Batch       40 servers, once in 1 day on average
+    Period      365 days
+    Start       a full shelf, with nothing in repair
+    Target      at most 10% chance of a shortage
+    Confidence  95%, for all the ranges together
+    Seed        1
+    Trials      100, of a budget of 1,000,000
+
+    Spares  Shortages  Estimate     Low     High  Verdict
+    38..39        100   100.00%  92.29%  100.00%  insufficient
+    40..42          0     0.00%   0.00%    7.71%  sufficient
+
+    Recommended: 40 spares, the fewest shown to be sufficient.
+
+    """
+  with_tool(() => {
+    fleet = "--servers 365 --failure-rate 100% --repair 0d --batch 40/1d"
+    expect run_command("{fleet} --period 1y --spares 38..42 --target 10% --seed 1")
+      == CommandResult { stdout: expected, stderr: warning }
+  })
+}
+
+test "each kind of batch has its own line and its own repairs" with scenarios {
+  expected = """
+    Servers     1,200, with a failure rate of 0% a year
+    Repairs     always 1000 days
+    Batch       1,198 to 1,200 servers, once in 0.5 days on average; repairs always 0 days
+    Batch       1 server, once in 7 days on average; repairs always 0 days
+    Period      365 days
+    Start       a full shelf, with nothing in repair
+    Target      at most 10% chance of a shortage
+    Confidence  95%, for all the ranges together
+    Seed        1
+    Trials      100, of a budget of 1,000,000
+
+        Spares  Shortages  Estimate     Low     High  Verdict
+    1198..1199        100   100.00%  92.50%  100.00%  insufficient
+    1200..1201          0     0.00%   0.00%    7.50%  sufficient
+
+    Recommended: 1,200 spares, the fewest shown to be sufficient.
+
+    """
+  with_tool(() => {
+    fleet =
+      "--servers 1200 --failure-rate 0% --repair 1000d --batch 1198..1200/12h/0d --batch 1..1/1w/0d"
+    expect run_command("{fleet} --period 1y --spares 1198..1201 --target 10% --seed 1")
+      == CommandResult { stdout: expected, stderr: warning }
+  })
+}
+
+test "from a full shelf, a stock only has to cover the period's batches" with scenarios {
+  expected = """
+    Servers     5,000, with a failure rate of 0% a year
+    Repairs     always 7 days
+    Batch       5 to 15 servers, once in 1 day on average; repairs 500 to 1500 days, uniform
+    Period      30 days
+    Start       a full shelf, with nothing in repair
+    Target      at most 10% chance of a shortage
+    Confidence  95%, for all the ranges together
+    Seed        1
+    Trials      100, of a budget of 1,000,000
+
+    Spares  Shortages  Estimate    Low   High  Verdict
+      2000          0     0.00%  0.00%  6.21%  sufficient
+
+    Recommended: 2,000 spares. Lower levels weren't tried.
+
+    """
+  with_tool(() => {
+    fleet = "--servers 5000 --failure-rate 0% --repair 7d --batch 5..15/1d/500d..1500d"
+    expect run_command("{fleet} --period 30d --spares 2000 --target 10% --seed 1")
+      == CommandResult { stdout: expected }
+  })
+}
+
+test "at a running site, past batches have taken the same stock" with scenarios {
+  expected = """
+    Servers     5,000, with a failure rate of 0% a year
+    Repairs     always 7 days
+    Batch       5 to 15 servers, once in 1 day on average; repairs 500 days on average, exponential
+    Period      30 days
+    Start       already running, with some of the spares away for repair
+    Target      at most 10% chance of a shortage
+    Confidence  95%, for all the ranges together
+    Seed        1
+    Trials      100, of a budget of 1,000,000
+
+    Spares  Shortages  Estimate     Low     High  Verdict
+      2000        100   100.00%  93.79%  100.00%  insufficient
+
+    No recommendation: every level tried is insufficient. Try higher ones with --spares.
+
+    """
+  with_tool(() => {
+    fleet = "--servers 5000 --failure-rate 0% --repair 7d --batch 5..15/1d/exp:500d"
+    expect run_command("{fleet} --period 30d --spares 2000 --start running --target 10% --seed 1")
+      == CommandResult { exit_code: 1, stdout: expected, stderr: warning }
+  })
+}
+
+test "past batches aren't a shortage until the period has a failure" with scenarios {
+  expected = """
+    Servers     5,000, with a failure rate of 0% a year
+    Repairs     always 1000 days
+    Batch       10 servers, once in 1 day on average
+    Period      0.000000001 days
+    Start       already running, with some of the spares away for repair
+    Target      at most 10% chance of a shortage
+    Confidence  95%, for all the ranges together
+    Seed        1
+    Trials      100, of a budget of 1,000,000
+
+    Spares  Shortages  Estimate    Low   High  Verdict
+      0..3          0     0.00%  0.00%  7.50%  sufficient
+
+    Recommended: 0 spares, the fewest shown to be sufficient.
+
+    """
+  with_tool(() => {
+    fleet = "--servers 5000 --failure-rate 0% --repair 1000d --batch 10/1d"
+    expect run_command("{fleet} --period 1e-9d --spares 0..3 --start running --target 10% --seed 1")
+      == CommandResult { stdout: expected, stderr: warning }
+  })
+}
+
+test "a batch may be as large as the fleet, and no larger" with scenarios {
+  small = "{question} --servers 30 --max-trials 1"
+  with_tool(() => {
+    expect run_command("{small} --batch 20..30/10y").stdout.contains("Batch       20 to 30 servers")
+    expect run_command("{small} {each("", "--batch 5/1y")} --batch 20..31/10y") == CommandResult {
+      exit_code: 2,
+      stderr: "spares: --batch: SIZE can't be more than --servers (see --help)\n",
+    }
+  })
+}
+
+test "a wrong batch is refused by name, even after a good one" with scenarios {
+  wrong = each("20/0d", "0/1y", "15..5/1y", "20", "20/1y/soon", "-5/1y", "2001/1e-20d", "")
+  with_tool(() => {
+    result = run_command("{question} --batch 20/10y --batch {wrong}")
+    expect result.exit_code == 2 and result.stdout == "" and result.stderr.contains("--batch")
+  })
+}
+
+test "a batch's machines count toward the warning, at its mean size" with scenarios {
+  // A period has 600 single failures, and each of these adds 390 or 420 machines.
+  (batches, is_slow) = each(
+    ("--batch 1..12/10d", false),
+    ("--batch 1..13/10d", true),
+    ("--batch 3/10d --batch 4/10d", true),
+    ("--batch 1/10d/3300d --start running", false),
+    ("--batch 1..3/20d/3600d --start running", true),
+  )
+
+  with_tool(() => {
+    result = run_command("{daily} --period 600d --spares 0 --repair 0d {batches}")
+    expect result.exit_code == 1
+    expect result.stderr.contains("could take a while") == is_slow
+  })
+}
+
+test "a batch's machines count toward the limit of a trillion" with scenarios {
+  too_many = each(
+    "--batch 1000000/1h/200y --period 1h --start running",
+    "--batch 1000000/1h --repair 200y --period 1h --start running",
+    "--batch 1..1000000/1d --period 2e6d",
+    "--batch 1000000/1d --batch 1000000/1d --period 6e5d",
+    "--batch 1/1e-320d/0d --period 1d --start running",
+  )
+
+  with_tool(() => {
+    fleet = "--servers 1000000 --failure-rate 0% --repair 7d {too_many}"
+    result = run_command("{fleet} --spares 5 --target 10% --seed 1")
+    expect result.exit_code == 2 and result.stdout == ""
+    expect result.stderr.contains("over a trillion failures")
+  })
+}
+
+test "the limit of a trillion allows batches that stay under it" with scenarios {
+  allowed = each("--batch 365/1d/1e300d --start full", "--batch 1..199/1d/9e9d --start running")
+  with_tool(() => {
+    expect run_command("{daily} --repair 0d --period 1e-9d {allowed}").exit_code == 0
+  })
+}
+
+test "a batch's repair may be a trillionth of the period, or take no time" with scenarios {
+  (accepted, refused) = each(("1d", "0.99d"), ("exp:0d", "exp:0.99d"), ("0d..2d", "0d..1.99d"))
+  long_period = "{question} --failure-rate 0% --period 1e12d --seed 42 --batch 1/1e12d"
+  message = "--batch: a repair under a trillionth of the period is too short to simulate"
+  with_tool(() => {
+    expect run_command("{long_period} --batch 3/1e12d/{accepted}").stdout
+      .contains("Recommended: 3 spares,")
+    expect run_command("{long_period} --batch 3/1e12d/{refused}")
+      == CommandResult { exit_code: 2, stderr: "spares: {message} (see --help)\n" }
+  })
+}
+
 test "help goes to standard output, and exits with 0" with scenarios {
   arguments = each("--help", "-h", "{question} --help")
   with_tool(() => {
@@ -377,6 +578,7 @@ test "help goes to standard output, and exits with 0" with scenarios {
     expect result.exit_code == 0 and result.stderr == ""
     expect result.stdout.starts_with("usage: spares [options]\nSimulates server failures")
     expect result.stdout.contains("If the site is already in service, pass --start running")
+    expect result.stdout.contains("pass a --batch SIZE/EVERY or SIZE/EVERY/REPAIR for each kind")
     expect result.stdout.ends_with("\n  -h, --help\n")
   })
 }

@@ -2,7 +2,7 @@
 import unicode
 import ./chance { Bounds, Chance, Percent }
 import ./findings { Row }
-import ./fleet { Repair, Start }
+import ./fleet { Batch, Repair, Start }
 import ./notation { Percentage }
 import ./study { Outcome, Study }
 import ./tally { Levels }
@@ -21,19 +21,28 @@ pub fn render(study: Study, outcome: Outcome) -> Text uses nothing {
 fn describe_inputs(study: Study, outcome: Outcome) -> Text {
   fleet = study.fleet
   rate = short_number(fleet.failure_rate * 100.0)
-  unicode.format_table(
-    [
-      ["Servers", "{fleet.servers.with_commas()}, with a failure rate of {rate}% a year"],
-      ["Repairs", describe_repair(fleet.repair)],
-      ["Period", describe_days(fleet.period)],
-      ["Start", describe_start(fleet.start)],
-      ["Target", "at most {Percentage { value: study.target }} chance of a shortage"],
-      ["Confidence", "{Percentage { value: study.confidence }}, for all the ranges together"],
-      ["Seed", "{study.seed}"],
-      ["Trials", "{outcome.trials.with_commas()}, of a budget of {study.budget.with_commas()}"],
-    ],
-    [],
-  )
+  var lines: List<List<Text>> = [
+    ["Servers", "{fleet.servers.with_commas()}, with a failure rate of {rate}% a year"],
+    ["Repairs", describe_repair(fleet.repair)],
+  ]
+  for batch in fleet.batches { lines.push(["Batch", describe_batch(batch)]) }
+
+  lines.append([
+    ["Period", describe_days(fleet.period)],
+    ["Start", describe_start(fleet.start)],
+    ["Target", "at most {Percentage { value: study.target }} chance of a shortage"],
+    ["Confidence", "{Percentage { value: study.confidence }}, for all the ranges together"],
+    ["Seed", "{study.seed}"],
+    ["Trials", "{outcome.trials.with_commas()}, of a budget of {study.budget.with_commas()}"],
+  ])
+  unicode.format_table(lines, [])
+}
+
+fn describe_batch(batch: Batch) -> Text {
+  from = if batch.smallest < batch.largest { "{batch.smallest.with_commas()} to " } else { "" }
+  size = "{from}{batch.largest.with_noun("server", "servers")}"
+  repairs = if batch.repair is some(repair) { "; repairs {describe_repair(repair)}" } else { "" }
+  "{size}, once in {describe_days(batch.every)} on average{repairs}"
 }
 
 fn describe_repair(repair: Repair) -> Text {

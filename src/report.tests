@@ -62,6 +62,13 @@ test "repair times are given in days, with their distribution" {
   expect describe_repair(:exponential(7.0)) == "7 days on average, exponential"
 }
 
+test "a batch has its size, how often it comes, and its repairs if it has its own" {
+  batch = Batch { smallest: 20, largest: 20, every: 3_650.0 }
+  expect describe_batch(batch) == "20 servers, once in 3650 days on average"
+  expect describe_batch(Batch { smallest: 1, largest: 2, every: 1.0, repair: :fixed(1.0) })
+    == "1 to 2 servers, once in 1 day on average; repairs always 1 day"
+}
+
 test "a very short time isn't shown as 0" {
   expect describe_repair(:fixed(4e-10)) == "always 0.0000000004 days"
   expect describe_days(1e-10) == "0.0000000001 days"
