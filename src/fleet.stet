@@ -5,7 +5,7 @@
 // therefore answers for every stock level at once: it has a shortage just when the stock is less
 // than the most machines that were in repair just after one of its failures.
 import random { Rng }
-import ./shelf { Failure, Machines, Shelf, runs_short }
+import ./shelf { Failure, Shelf, runs_short }
 
 pub const days_in_year = 365
 
@@ -242,30 +242,30 @@ fn Fleet.draw_kind(self, rate: F64, edit rng: Rng) -> Batch? {
   last
 }
 
-// Draws the machines of a batch that fails on this day.
-fn Fleet.draw_batch(self, batch: Batch, day: F64, edit rng: Rng) -> Machines {
-  claim result is :batch(return_days) and batch.smallest <= return_days.size <= batch.largest
+// Draws a batch of this kind that fails on this day.
+fn Fleet.draw_batch(self, batch: Batch, day: F64, edit rng: Rng) -> Failure {
+  claim result.day == day and batch.smallest <= result.return_days().size <= batch.largest
 
   repair = @repair_of(batch)
   size = rng.between(batch.smallest, batch.largest)
-  :batch(List.filled_by(size, _ => day + repair.draw(edit rng)))
+
+  // allow(slow-guard): it checks each machine once, which costs less than drawing its repair
+  Failure { day, machines: :batch(List.filled_by(size, _ => day + repair.draw(edit rng))) }
 }
 
 // Draws the failure that comes next after this day. Returns none if the period ends first. Single
 // failures and batches together come at one steady rate, which is the sum of theirs.
-fn Fleet.next_failure(self, rate: F64, today: F64, edit rng: Rng) -> Failure? {
+inline fn Fleet.next_failure(self, rate: F64, today: F64, edit rng: Rng) -> Failure? {
   claim if result is some(failure) { failure.day < @period }
 
   if rate == 0.0 { return none }
 
   day = today + unit_exponential(edit rng) / rate
   if day >= @period { return none }
-  machines: Machines = match @draw_kind(rate, edit rng) {
-    none => :single(day + @repair.draw(edit rng))
-    some(batch) => @draw_batch(batch, day, edit rng)
-  }
+  if @draw_kind(rate, edit rng) is some(batch) { return @draw_batch(batch, day, edit rng) }
 
-  Failure { day, machines }
+  // allow(slow-guard): there's only one machine to check
+  Failure { day, machines: :single(day + @repair.draw(edit rng)) }
 }
 
 // Simulates one period, and returns the fewest spares that would have seen it through.

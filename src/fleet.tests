@@ -275,7 +275,7 @@ test "each machine of a batch draws its own repair, of the batch's kind or else 
   own = Repair.uniform(Window { shortest: 7.0, longest: 8.0 })
   (batch, soonest) = each((batch_of(50, 50, 1.0), 11.0), (batch_of(50, 50, 1.0, own), 17.0))
   var rng = random.new(1)
-  :batch(return_days) = fleet.draw_batch(batch, 10.0, edit rng) else panic("not a batch")
+  :batch(return_days) = fleet.draw_batch(batch, 10.0, edit rng).machines else panic("not a batch")
   expect return_days.all(back => soonest <= back <= soonest + 1.0)
   expect Set.of(return_days.map(back => back.bits())).size == 50
 }
