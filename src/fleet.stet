@@ -170,7 +170,51 @@ pub proof fn limits_keep_time(fleet: Fleet) {
   require every batch in fleet.batches { not fleet.is_too_short(fleet.repair_of(batch)) }
   claim fleet.keeps_time()
 
-  prove fleet.clock_keeps(fleet.repair.mean())
+  repair_keeps_time(fleet, fleet.repair)
+  prove every batch in fleet.batches { fleet.clock_keeps(fleet.repair_of(batch).mean()) } by {
+    repair_keeps_time(fleet, fleet.repair_of(batch))
+  }
+
+  batches_have_machines(fleet.batches)
+  prove not (fleet.failures_per_day() * fleet.period > most_failures)
+  gap_keeps_time(fleet, fleet.failures_per_day())
+}
+
+proof fn repair_keeps_time(fleet: Fleet, repair: Repair) {
+  require not fleet.is_too_short(repair)
+  claim fleet.clock_keeps(repair.mean())
+}
+
+proof fn gap_keeps_time(fleet: Fleet, rate: F64) {
+  require not (rate * fleet.period > most_failures)
+  claim if is_ordinary(rate) { fleet.clock_keeps(1.0 / rate) }
+}
+
+// So a limit on the machines that fail is also one on the failures.
+proof fn batches_have_machines(batches: [Batch]) {
+  claim 0.0
+    <= batches.sum(batch => batch.per_day())
+    <= batches.sum(batch => batch.machines_per_day())
+
+  if batches.last() is some(last) {
+    rest = batches[..batches.size - 1]
+    batches_have_machines(rest)
+    prove 0.0 <= last.per_day() <= last.machines_per_day()
+    adding_keeps_order(
+      rest.sum(batch => batch.per_day()),
+      rest.sum(batch => batch.machines_per_day()),
+      last.per_day(),
+      last.machines_per_day(),
+    )
+  }
+}
+
+proof fn adding_keeps_order(low: F64, high: F64, less: F64, more: F64) {
+  require 0.0 <= low <= high and 0.0 <= less <= more
+  claim 0.0 <= low + less <= high + more
+
+  prove low + less <= high + less
+  prove high + less <= high + more
 }
 
 // Draws the return day of each machine that's in repair as the period begins.
@@ -274,6 +318,9 @@ pub fn Fleet.spares_needed(self, edit rng: Rng) -> Size {
   claim every stock: Size {
     runs_short(stock, drawn_away(), drawn_failures()) == (stock < result)
   }
+
+  // However quick its repairs, a batch is never seen through with fewer spares than its machines.
+  claim every failure in drawn_failures() { failure.return_days().size <= result }
 
   // It draws the machines that are away just once, unless there's no failure for them to affect.
   claim Fleet.draw_away.calls.size == if drawn_failures().is_empty() { 0 } else { 1 }

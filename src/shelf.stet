@@ -1,7 +1,8 @@
 // What a shortage is, and how many spares a period's failures need so as not to have one.
 
 // The machines that a failure takes down, each with the day on which it's back on the shelf.
-pub type Machines = single(returns_on: F64) | batch(return_days: List<F64>)
+pub type Machines = single(returns_on: F64) | batch(ReturnDays)
+pub type ReturnDays = List<F64> where it.size >= 1
 
 pub data Failure { day: F64, machines: Machines } where machines.all_return_from(day)
 
@@ -55,8 +56,26 @@ pub type Shelf {
     }
   }
 
-  claim every back in @return_days.items() { not back.is_nan() }
-  claim is_heap(@return_days.items(), (a, b) => a < b)
+  claim is_in_order(@return_days.items())
+
+spec fn is_in_order(heap: [F64]) -> Bool {
+  (every back in heap { not back.is_nan() }) and is_heap(heap, (a, b) => a < b)
+}
+
+// What one more failure does to the machines in repair, and to the stocks that have run short.
+proof fn one_more_failure(away: [F64], earlier: [Failure], failure: Failure) {
+  claim every day: F64 {
+    on_shelf(0, away, earlier + [failure], day)
+        == on_shelf(0, away, earlier, day) - failure.return_days().count(back => back > day)
+      or day.is_nan()
+  }
+
+  claim every stock: Size {
+    runs_short(stock, away, earlier + [failure])
+      == (runs_short(stock, away, earlier)
+        or stock + on_shelf(0, away, earlier, failure.day) < failure.return_days().size)
+  }
+}
 
 // Returns the shelf just after a period's first failure. Until then, no spare has been needed,
 // however many machines were away.
@@ -64,11 +83,25 @@ pub fn Shelf.new(take away: List<F64>, first: Failure) -> Shelf {
   require every back in away { not back.is_nan() }
   claim identical(result.away_at_start, old away) and identical(result.failures, [first])
 
+  proof one_more_failure(away, [], first)
   var return_days = away
   return_days.retain(back => back > first.day)
+  spec kept = return_days
+  prove kept.size == -on_shelf(0, old away, [], first.day)
   match first.machines {
     :single(back) => return_days.push(back)
     :batch(days) => return_days.extend(days)
+  }
+
+  prove identical(return_days, kept + first.return_days())
+  prove every stock: Size {
+    runs_short(stock, old away, [first]) == (stock < return_days.size)
+  }
+
+  prove every day: F64 {
+    if day >= first.day {
+      return_days.count(back => back > day) == -on_shelf(0, old away, [first], day)
+    }
   }
 
   Shelf {
@@ -94,42 +127,87 @@ pub fn Shelf.replace_machines(edit self, failure: Failure) {
   claim identical(@failures, old @failures + [failure])
   claim identical(@away_at_start, old @away_at_start)
 
-  spec before = @return_days.items()
-  spec away = before.count(back => back > failure.day)
-
-  // `away` machines are in repair, and the heap grows just when they and the failure's machines
-  // outnumber the spares.
-  prove away == -on_shelf(0, @away_at_start, @failures, failure.day)
+  proof one_more_failure(@away_at_start, @failures, failure)
   match failure.machines {
     :single(back) => replace_one(edit @return_days, failure.day, back)
     :batch(days) => replace_batch(edit @return_days, failure.day, days)
-  }
-
-  prove every stock: Size {
-    runs_short(stock, @away_at_start, @failures + [failure])
-      == (runs_short(stock, @away_at_start, @failures) or stock < away + failure.return_days().size)
   }
 
   @today = failure.day
   @failures = proof_only(@failures + [failure])
 }
 
+// Whether the heap has gained these return days, and lost only days that have passed. It grows just
+// when the machines in repair, with the new ones, outnumber the spares.
+spec fn has_replaced(before: [F64], after: [F64], today: F64, added: [F64]) -> Bool {
+  is_in_order(after)
+    and after.size == max(before.size, before.count(back => back > today) + added.size)
+    and every day: F64 {
+      if day >= today {
+        after.count(back => back > day)
+          == before.count(back => back > day) + added.count(back => back > day)
+      }
+    }
+}
+
 fn replace_one(edit return_days: Heap<F64>, today: F64, returns_on: F64) {
+  proved require is_in_order(return_days.items()) and today <= returns_on
+  claim has_replaced((old return_days).items(), return_days.items(), today, [returns_on])
+
+  spec before = return_days.items()
+  proof heap_root_is_minimum(before, (a, b) => a < b)
   if return_days.peek() is some(earliest) and earliest <= today {
+    prove before.count(back => back > today) < before.size
     return_days.replace_first(returns_on, (a, b) => a < b)
+    prove every day: F64 {
+      if day >= today {
+        return_days.items().count(back => back > day)
+          == before.count(back => back > day) + Int(returns_on > day)
+      }
+    }
   } else {
+    prove before.count(back => back > today) == before.size
     return_days.push(returns_on, (a, b) => a < b)
+    prove every day: F64 {
+      return_days.items().count(back => back > day)
+        == before.count(back => back > day) + Int(returns_on > day)
+    }
   }
 }
 
 // It takes all of the repaired machines before it adds any of the batch's, so that one with an
 // instant repair can't serve its own batch.
 fn replace_batch(edit return_days: Heap<F64>, today: F64, batch: [F64]) {
+  proved require is_in_order(return_days.items())
+  proved require not today.is_nan() and every back in batch { today <= back }
+  claim has_replaced((old return_days).items(), return_days.items(), today, batch)
+
+  spec before = return_days.items()
   var reused = 0
   while reused < batch.size and return_days.peek() is some(earliest) and earliest <= today {
+    invariant is_in_order(return_days.items())
+    invariant reused <= batch.size and return_days.size == before.size - reused
+    invariant every day: F64 {
+      if day >= today {
+        return_days.items().count(back => back > day) == before.count(back => back > day)
+      }
+    }
+
     return_days.pop((a, b) => a < b)
     reused += 1
   }
 
-  for back in batch { return_days.push(back, (a, b) => a < b) }
+  spec kept = return_days.items()
+  proof heap_root_is_minimum(kept, (a, b) => a < b)
+  prove reused == batch.size or kept.count(back => back > today) == kept.size
+  prove kept.size + batch.size == max(before.size, before.count(back => back > today) + batch.size)
+  for at, returns_on in batch {
+    invariant is_in_order(return_days.items()) and return_days.size == kept.size + at
+    invariant every day: F64 {
+      return_days.items().count(back => back > day)
+        == kept.count(back => back > day) + batch[..at].count(back => back > day)
+    }
+
+    return_days.push(returns_on, (a, b) => a < b)
+  }
 }
