@@ -10,9 +10,10 @@ if [ "$available" -lt 2 ]; then
 fi
 
 question="--servers 2000 --failure-rate 4% --period 1y --target 1% --seed 42"
+batches="--repair 7d --batch 20/10y --batch 5..15/90d/exp:30d"
 for start in full running; do
-  for repair in 3d..10d 7d exp:7d; do
-    site="--repair $repair --start $start"
+  for failures in "--repair 3d..10d" "--repair 7d" "--repair exp:7d" "$batches"; do
+    site="$failures --start $start"
     STET_CORES=1 "$PROGRAM" $question $site > one
     for cores in 2 "$available"; do
       STET_CORES=$cores "$PROGRAM" $question $site > several

@@ -47,3 +47,21 @@ expect_text 'Recommended: 99 spares'
 "$PROGRAM" $example --servers 1000000 --failure-rate 100% --repair 0y..2y --period 1d \
   --target 50% --max-trials 100 --start running > report
 expect_text 'Recommended: 1,00'
+
+# Losing 20 servers at once every ten years takes three times the spares.
+"$PROGRAM" $example --batch 20/10y > report
+expect_text 'Recommended: 24 spares'
+
+# A batch takes down all of a million servers, and its instant repairs don't help it.
+whole_site="$example --servers 1000000 --failure-rate 0% --target 20% --max-trials 100"
+"$PROGRAM" $whole_site --batch 1000000/1y/0d > report
+expect_text 'Recommended: 1,000,000 spares'
+
+# Twice that is plenty for a day from a full shelf, but not with past batches still away.
+one_day="$whole_site --batch 1000000/2d/exp:6d --period 1d --spares 2000000 --target 15%"
+"$PROGRAM" $one_day > report
+expect_text 'Recommended: 2,000,000 spares'
+code=0
+"$PROGRAM" $one_day --start running > report || code=$?
+[ "$code" -eq 1 ] || { echo "expected exit code 1 for too few spares, but got $code"; exit 1; }
+expect_text 'every level tried is insufficient'
