@@ -214,7 +214,6 @@ proof fn adding_keeps_order(low: F64, high: F64, less: F64, more: F64) {
   claim 0.0 <= low + less <= high + more
 
   prove low + less <= high + less
-  prove high + less <= high + more
 }
 
 // Draws the return day of each machine that's in repair as the period begins.

@@ -155,16 +155,8 @@ fn replace_one(edit return_days: Heap<F64>, today: F64, returns_on: F64) {
   claim has_replaced((old return_days).items(), return_days.items(), today, [returns_on])
 
   spec before = return_days.items()
-  proof heap_root_is_minimum(before, (a, b) => a < b)
   if return_days.peek() is some(earliest) and earliest <= today {
-    prove before.count(back => back > today) < before.size
     return_days.replace_first(returns_on, (a, b) => a < b)
-    prove every day: F64 {
-      if day >= today {
-        return_days.items().count(back => back > day)
-          == before.count(back => back > day) + Int(returns_on > day)
-      }
-    }
   } else {
     prove before.count(back => back > today) == before.size
     return_days.push(returns_on, (a, b) => a < b)
@@ -198,11 +190,11 @@ fn replace_batch(edit return_days: Heap<F64>, today: F64, batch: [F64]) {
   }
 
   spec kept = return_days.items()
-  proof heap_root_is_minimum(kept, (a, b) => a < b)
   prove reused == batch.size or kept.count(back => back > today) == kept.size
-  prove kept.size + batch.size == max(before.size, before.count(back => back > today) + batch.size)
   for at, returns_on in batch {
     invariant is_in_order(return_days.items()) and return_days.size == kept.size + at
+
+    // The heap holds the days that were kept, and those of the batch's machines so far.
     invariant every day: F64 {
       return_days.items().count(back => back > day)
         == kept.count(back => back > day) + batch[..at].count(back => back > day)
