@@ -1,6 +1,6 @@
 # spares
 
-How many spare servers should a data center keep? `spares` simulates the planning period again and again, and puts a range on each stock level's chance of a *shortage*, which is a failure that finds no spare on the shelf. A level is sufficient or insufficient only if its whole range is on one side of your target. Otherwise it's undecided, and is never recommended.
+How many spare servers should a data center keep? `spares` simulates the planning period again and again, and puts a range on each stock level's chance of a *shortage*, which is a failure that finds fewer spares on the shelf than the machines that it takes down. A level is sufficient or insufficient only if its whole range is on one side of your target. Otherwise it's undecided, and is never recommended.
 
 ## Running it
 `stet build` writes the program to tmp/main.
@@ -33,8 +33,9 @@ Without `--max-trials 1000`, it settles every level after 25,600 trials, and rec
 | Option | Meaning |
 |-|-|
 | `--servers N` | How many servers are running. |
-| `--failure-rate PERCENT` | One server's mean failures in a year. `4%` is 4 failures for every 100 servers. |
+| `--failure-rate PERCENT` | One server's mean failures in a year, apart from batches. `4%` is 4 failures for every 100 servers. |
 | `--repair TIMES` | The time until a failed machine is back on the shelf: always `7d`, evenly spread over `3d..10d`, or exponential with a mean of `exp:7d`. |
+| `--batch KIND` | Optional, and can be repeated. Servers that fail together, such as `20/10y` or `5..15/90d/exp:30d`. See below. |
 | `--period TIME` | The planning period. Times are in hours, days, weeks or years of 365 days: `36h`, `90d`, `2w`, `1.5y`. |
 | `--start STATE` | Optional. How the period begins: `full`, the default, or `running`. See below. |
 | `--target PERCENT` | The highest acceptable chance of any shortage in the period. |
@@ -45,9 +46,9 @@ Without `--max-trials 1000`, it settles every level after 25,600 trials, and rec
 
 It exits with 0 if it recommends a level, 1 if it doesn't, 2 for a wrong option, and 3 if the report or the help couldn't be written. A closed pipe ends it with the usual 141.
 
-The time goes by the number of simulated failures, and a machine that's away at the start counts as one. On four cores, a million trials of 100,000 servers at the rates above take about 40 seconds.
+The time goes by the number of simulated failures, and each machine of a batch, or that's away at the start, counts as one. On four cores, a million trials of 100,000 servers at the rates above take about 40 seconds.
 
-Memory has no cap. Each core needs 8 bytes for each machine that's in repair at once, so 100 million of them take about 800 MB a core. At a running site, that's about the failures in one mean repair time, however short the period is.
+Memory has no cap. Each core needs 8 bytes for each machine that's in repair at once, so 100 million of them take about 800 MB a core. At a running site, that's about the failures in one mean repair time, however short the period is. A batch briefly needs another 8 bytes for each of its machines.
 
 ## Which start to choose
 - **`--start running` if the site is already in service.** Each period begins at a random moment of a site that has run for a very long time, so some machines are away, partway through their repairs. A stock level counts every spare that you own, on the shelf or away. Starting with an empty shelf isn't a shortage until a failure finds it empty.
@@ -55,8 +56,44 @@ Memory has no cap. Each core needs 8 bytes for each machine that's in repair at 
 
 The choice matters most when the period isn't much longer than a repair. For 100,000 servers at the rates above and a period of `1w`, 85 spares meet a 1% target from a full shelf. At a running site they run short about 25% of the time, and it takes 99.
 
+## Servers that fail together
+If a flooded rack or a power surge can take down several servers at once, pass `--batch SIZE/EVERY` or `--batch SIZE/EVERY/REPAIR`, once for each kind of batch.
+- **SIZE** is how many servers fail: always `20`, or drawn afresh for each batch from `5..15`, with every whole number equally likely. Its ends are from 1 to `--servers`.
+- **EVERY** is the mean time between such batches at the whole site. It's written like `--period`, and is longer than 0.
+- **REPAIR** is written like `--repair`, which is its default. Each machine draws its own repair time.
+
+A batch's machines all fail at one moment, and each needs its own spare. None of them can serve its own batch, even with a repair of `0d`. Single failures go on as well, unless you pass `--failure-rate 0%`. With `--start running`, batches have long been coming too, so a period may begin with many machines of one batch still away.
+
+If the first example's site also loses 20 servers at once every ten years, its 8 spares run short 10% of the time, and it takes 24:
+
+    $ tmp/main --servers 2000 --failure-rate 4% --repair 3d..10d --batch 20/10y --period 1y --target 1% --seed 42 --spares 20..25
+    Servers     2,000, with a failure rate of 4% a year
+    Repairs     3 to 10 days, uniform
+    Batch       20 servers, once in 3650 days on average
+    Period      365 days
+    Start       a full shelf, with nothing in repair
+    Target      at most 1% chance of a shortage
+    Confidence  95%, for all the ranges together
+    Seed        42
+    Trials      25,600, of a budget of 1,000,000
+
+    Spares  Shortages  Estimate    Low   High  Verdict
+        20      2,135     8.34%  7.65%  9.06%  insufficient
+        21      1,488     5.81%  5.23%  6.43%  insufficient
+        22        778     3.04%  2.62%  3.50%  insufficient
+        23        336     1.31%  1.04%  1.63%  insufficient
+        24         95     0.37%  0.23%  0.55%  sufficient
+        25         24     0.09%  0.03%  0.20%  sufficient
+
+    Recommended: 24 spares, the fewest shown to be sufficient.
+
 ## The method
-- **The model.** Running servers fail independently, at a constant rate. Spares don't fail on the shelf, repairs don't queue, and every machine is repaired. Failures come at the whole fleet's rate, whatever the stock. At a running site, the number of machines away at the start is Poisson, and a long repair is likelier to be under way than a short one. The ranges cover the error of sampling, and not the ways in which your data center differs from this, such as a bad batch that fails together.
+- **The model.** Single failures, and the batches of each kind, come independently and at constant rates. They come at the whole fleet's rate, whatever the stock. At a running site, the machines away at the start are those left from all past failures, so a long repair is likelier to be under way than a short one.
+- **What it leaves out.** The ranges cover the error of sampling, and not the ways in which your data center differs from the model:
+  - Spares don't fail on the shelf, even in the flood that takes down a batch.
+  - Repairs don't queue, however large the batch, and its machines share no delay, such as a wait for the same part. Every machine is repaired.
+  - One failure never sets off another, and the rates don't change with age or season.
+  - A batch has its full size, however many servers are already down.
 - **The ranges** are Chernoff bounds, which hold for any number of trials. They're checked after 100 trials, at each doubling, and at the budget. The allowed error is divided evenly among both ends of every level's range at every one of those checks. That covers one run, so don't try seeds, or raise the budget bit by bit, until you like the answer.
 
 ## What's proved, and what's only tested
@@ -64,9 +101,10 @@ The proofs hold for every input, on runs that finish. That a run finishes, and d
 
 | Proved | Where the proof stops |
 |-|-|
-| With either start, a simulated period counts as a shortage for a stock exactly when one of its own failures finds no spare on the shelf. Every machine, including one that was away at the start, goes back to stock when its repair ends. | That the failures and repairs are drawn at the right rates, and up to the period's end, is only tested. |
+| With either start, a simulated period counts as a shortage for a stock exactly when one of its own failures, single or batch, finds fewer spares on the shelf than the machines that it takes down. Every machine, including one that was away at the start, goes back to stock when its own repair ends. | That the failures, batches and repairs are drawn at the right rates, and up to the period's end, is only tested. |
+| A batch's size is within its kind's range. However quick the repairs, a period that has that batch is a shortage for every smaller stock. | That each size is equally likely, and that each machine draws its own repair, are only tested. |
 | A full start has nothing away, and takes none of the seed's random numbers. | That a running start draws the machines away as a long-running site would have them is only tested. |
-| The command never simulates a fleet whose mean repair, or mean gap between failures, would be changed by over a thousandth when it's added to a day of the period. | This covers lengths of time from 1e-25 to 1e25 days. That such a question is refused with a reason, and that others are accepted, are only tested. |
+| The command never simulates a fleet whose mean repair, a batch's included, or mean gap between failures, would be changed by over a thousandth when it's added to a day of the period. | This covers lengths of time from 1e-25 to 1e25 days. That such a question is refused with a reason, and that others are accepted, are only tested. |
 | Every candidate level is in exactly one row. The row counts each of the reported trials once, and its shortages are those in which that level ran short. | That each trial has its own random stream is only tested. |
 | A row's range is worked out from its own counts and its share of the error. The shares for both ends, all levels and all planned checks add up to what the confidence allows, to within float rounding. Sampling only stops at a planned check. | That the ranges therefore keep their confidence rests on textbook inequalities, and is only tested. |
 | A range contains the observed share. Each end is 0, 100% or a chance that the program's Chernoff formula rules out. | That formula, and that a range isn't needlessly wide, are only tested. |
@@ -78,11 +116,12 @@ The proofs hold for every input, on runs that finish. That a run finishes, and d
 
 Checked by the compiler: the simulation and the report can't read a clock, a file or any randomness but the seed.
 
-Checked at run time, for every failure: it comes no earlier than the one before it, and its repair doesn't end before it. For a machine that's away at the start, its return day is a number. The proof about the shelf relies on these.
+Checked at run time, for every failure: it comes no earlier than the one before it, it takes down at least one machine, and none of their repairs ends before it. For a machine that's away at the start, its return day is a number. The proof about the shelf relies on these.
 
 How the rest is tested:
-- **Confidence.** Each end's error is checked against exact binomial sums, and whole studies are run on many seeds against a known answer, for each start.
+- **Confidence.** Each end's error is checked against exact binomial sums, and whole studies are run on many seeds against a known answer, for each start, with batches and without.
 - **A simulated period** is compared with exact chances for fixed, uniform and exponential repairs. The example's fleet is also compared, at each of its levels, with a simulation that works another way.
 - **A running start** is compared, for all three kinds of repair, with the exact chances for the number of machines still away, and with a site that's simulated for a long time first. With exponential repairs, it's also compared with exact chances of a shortage.
+- **Batches** are compared with known chances for each start, and with a simulation that gives each kind its own clock. For a running start, that one is run for a long time first, and the machines still away from past batches are also compared with their exact mean and their exact chance of being none. The highest default level is simulated, to see that it's well clear of the target.
 - **The printed report** is read back for generated questions and generated rows. Its verdicts are checked against its own ranges, and its last lines and the exit code against those verdicts. The fleet in its heading is checked against the options.
-- **A seed gives the same report** on one core as on several, by test/cores.sh. On a machine with one core, that script says that it was skipped. From a full shelf, one seed's results are also compared with those from before there was a `--start`, for each kind of repair.
+- **A seed gives the same report** on one core as on several, by test/cores.sh. On a machine with one core, that script says that it was skipped. Without `--batch`, one seed's results are also compared with earlier ones, for each kind of repair: from before there was a `--start` for a full shelf, and from before there was a `--batch` for a running site. That such a run is about as fast as before was only measured by hand.
