@@ -63,3 +63,22 @@ pub fn recommend(rows: [Row], target: Chance) -> Size? {
   sufficient = rows.filter(row => row.bounds.verdict(target) == :sufficient)
   sufficient.min_by(row => row.levels.lowest)?.levels.lowest
 }
+
+// Returns the range for any stock, whether or not it was tried. More spares never run short more
+// often, so one that wasn't tried takes one end from the nearest row, and spends none of the error.
+pub fn bounds_for(rows: [Row], stock: Size) -> Bounds {
+  require not rows.is_empty()
+
+  // Each end says nothing, or was shown for this stock or for one that it follows from.
+  claim result.low == 0
+    or any row in rows { stock <= row.levels.highest and result.low == row.bounds.low }
+
+  claim result.high == 100 or any row in rows {
+    row.levels.lowest <= stock and result.high == row.bounds.high
+  }
+
+  row = rows.first_where(each => stock <= each.levels.highest)
+    else return Bounds { low: 0, high: rows[rows.size - 1].bounds.high }
+
+  if stock < row.levels.lowest { Bounds { low: row.bounds.low, high: 100 } } else { row.bounds }
+}

@@ -21,6 +21,19 @@ test "nothing is recommended unless a level is sufficient" {
   expect recommend([], 1) is none
 }
 
+const three_rows = [row(5, 6, 40, 60), row(7, 7, 0.1, 2), row(8, 9, 0.01, 0.5)]
+
+test "a stock that was tried has its row's range" {
+  expect bounds_for(three_rows, each(5, 6)) == Bounds { low: 40, high: 60 }
+  expect bounds_for(three_rows, 7) == Bounds { low: 0.1, high: 2 }
+  expect bounds_for(three_rows, each(8, 9)) == Bounds { low: 0.01, high: 0.5 }
+}
+
+test "a stock that wasn't tried has just the end that follows from the nearest level" {
+  expect bounds_for(three_rows, each(0, 4)) == Bounds { low: 40, high: 100 }
+  expect bounds_for(three_rows, each(10, Size.largest())) == Bounds { low: 0, high: 0.5 }
+}
+
 test "every level gets the range of its own shortages" (seed: u64, lowest: u8, more: u8) {
   fleet = Fleet { servers: 500, failure_rate: 0.2, repair: :fixed(30.0), period: 90.0 }
   levels = Levels { lowest: Int(lowest) / 8, highest: Int(lowest) / 8 + Int(more) / 8 }

@@ -77,6 +77,16 @@ test "over many seeds, the ranges hold together at least as often as the confide
   expect wrong_reports <= 40
 }
 
+test "if the levels' ranges hold their true chances, so does that of a stock that wasn't tried" {
+  (lowest, more) = (each(0..7), each(0, 2))
+  levels = Levels { lowest, highest: lowest + more }
+  rows = Study { ..poisson_study, levels, budget: 400 }.run().rows
+  for stock in 0..12 {
+    bounds = findings.bounds_for(rows, stock)
+    expect F64(bounds.low) <= true_chance(stock) <= F64(bounds.high)
+  }
+}
+
 // Failures come every 25 days, and 2 machines are away on average.
 const running_fleet = Fleet {
   servers: 73,
