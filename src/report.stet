@@ -7,13 +7,13 @@ import ./notation { Percentage }
 import ./study { Outcome, Study }
 import ./tally { Levels }
 
-pub fn render(study: Study, outcome: Outcome) -> Text uses nothing {
-  claim result.ends_with(conclusion(outcome.rows, study.target))
+pub fn render(study: Study, outcome: Outcome, owned: Size? = none) -> Text uses nothing {
+  claim result.ends_with(conclusion(outcome.rows, study.target, owned))
 
   sections = [
     describe_inputs(study, outcome),
     level_table(outcome.rows, study.target),
-    conclusion(outcome.rows, study.target),
+    conclusion(outcome.rows, study.target, owned),
   ]
   sections.join("\n")
 }
@@ -158,7 +158,7 @@ fn undecided_levels(rows: [Row], target: Chance) -> List<Levels> {
   ranges
 }
 
-fn conclusion(rows: [Row], target: Chance) -> Text {
+fn conclusion(rows: [Row], target: Chance, owned: Size? = none) -> Text {
   claim match findings.recommend(rows, target) {
     some(stock) => result.starts_with("Recommended: {stock.with_commas()} spare")
     none => result.starts_with("No recommendation: ")
@@ -169,18 +169,35 @@ fn conclusion(rows: [Row], target: Chance) -> Text {
   }
 
   undecided = undecided_levels(rows, target)
-  var text = match findings.recommend(rows, target) {
+  var text = recommendation_line(rows, target)
+  if owned is some(stock) { text.add(owned_line(rows, target, stock)) }
+  if not undecided.is_empty() { text.add(undecided_line(undecided)) }
+  text
+}
+
+fn recommendation_line(rows: [Row], target: Chance) -> Text {
+  match findings.recommend(rows, target) {
     some(stock) if stock > 0 and stock == rows[0].levels.lowest =>
       "Recommended: {stock.with_noun("spare", "spares")}. Lower levels weren't tried.\n"
     some(stock) =>
       "Recommended: {stock.with_noun("spare", "spares")}, the fewest shown to be sufficient.\n"
-    none if undecided.is_empty() =>
+    none if undecided_levels(rows, target).is_empty() =>
       "No recommendation: every level tried is insufficient. Try higher ones with --spares.\n"
     none => "No recommendation: no level was shown to be sufficient.\n"
   }
+}
 
-  if not undecided.is_empty() { text.add(undecided_line(undecided)) }
-  text
+// The verdict comes from the stock's own range, since one below the recommended level may only be
+// undecided.
+fn owned_line(rows: [Row], target: Chance, owned: Size) -> Text {
+  verdict = findings.bounds_for(rows, owned).verdict(target)
+  advice = match findings.recommend(rows, target) {
+    some(stock) if owned < stock => " Buy {(stock - owned).with_commas()} more."
+    some(stock) if owned > stock => " That's {(owned - stock).with_commas()} more than recommended."
+    else => ""
+  }
+
+  "Owned: {owned.with_noun("spare", "spares")}, {verdict.name}.{advice}\n"
 }
 
 fn undecided_line(undecided: [Levels]) -> Text {
