@@ -4,7 +4,7 @@ import io
 import ./confidence { Trials }
 import ./findings
 import ./fleet { Fleet, Servers, Start, limits_keep_time, most_failures }
-import ./notation { BatchKind, Candidates, Percentage, RepairTimes, Span }
+import ./notation { BatchKind, Candidates, Percentage, RepairTimes, Span, Stock }
 import ./report
 import ./study { Study, default_levels }
 
@@ -20,6 +20,7 @@ type Period = Span where it.days > 0.0, "has to be longer than 0"
 // If servers also fail together, pass a --batch SIZE/EVERY or SIZE/EVERY/REPAIR for each kind.
 // SIZE is how many fail at once (20, or evenly from 5..15), EVERY is the mean time between such
 // batches at the whole site, and REPAIR is written like --repair, which is its default.
+// If you own spares already, pass --own to be told whether they're enough, and how many to buy.
 // Exits with 0 if it recommends a level, and with 1 if no level was shown to be sufficient.
 data Options {
   servers: Servers,  // how many servers are running
@@ -31,6 +32,7 @@ data Options {
   target: Probability,  // the highest acceptable chance of a shortage, such as 1%
   confidence: Probability = Percentage { value: 95 },  // how surely all the ranges hold
   spares: Candidates?,  // the levels to try, such as 8 or 5..12 (default: from 0 to plenty)
+  own: Stock?,  // the spares that you own now, on the shelf or away for repair
   max_trials: Trials = 1_000_000,  // the most periods to simulate
   seed: u64?,  // repeats an earlier report (default: a fresh seed, which is printed)
 }
@@ -43,11 +45,19 @@ Options is cli.Cli {
   start as "--start STATE",
   target as "--target PERCENT",
   confidence as "--confidence PERCENT",
-  spares as "--spares LEVELS"
+  spares as "--spares LEVELS",
+  own as "--own N"
 }
 
-fn read_study() -> Study {
+// The spares owned are kept out of the study, so that they can't change what's sampled.
+data Question { study: Study, owned: Size? }
+
+fn read_question() -> Question {
   options = cli.read<Options>("spares", prints_help: false)
+  Question { study: plan_study(options), owned: options.own?.spares }
+}
+
+fn plan_study(options: Options) -> Study {
   fleet = Fleet {
     servers: options.servers,
     failure_rate: F64(options.failure_rate.value) / 100.0,
@@ -113,8 +123,11 @@ fn print_help(lines: [LogLine]) -> u8 {
 
 fn main() -> u8 {
   // It runs the study that was asked for.
-  claim before Study.run(study) { last read_study returned asked and identical(study, asked) }
-  claim after read_study() returned _ { Study.run called }
+  claim before Study.run(study) {
+    last read_question returned asked and identical(study, asked.study)
+  }
+
+  claim after read_question() returned _ { Study.run called }
 
   // All that it prints is checked, and it always ends by returning, with 3 if any output was lost.
   claim Console.print never called and Console.line never called
@@ -125,10 +138,12 @@ fn main() -> u8 {
   // It never simulates a fleet whose repairs, or gaps between failures, would be lost to rounding.
   claim before Study.run(study) { study.fleet.keeps_time() }
 
-  // Unless output was lost, it prints the report of the study that it ran, and exits with 0 just
-  // when that study has a sufficient level.
-  claim every Study.run(study) returned outcome {
-    result == 3 or io.printed() == report.render(study, outcome).bytes
+  // Unless output was lost, it prints the report of the study that it ran, for the spares owned,
+  // and exits with 0 just when that study has a sufficient level.
+  claim every read_question() returned asked {
+    every Study.run(study) returned outcome {
+      result == 3 or io.printed() == report.render(study, outcome, asked.owned).bytes
+    }
   }
 
   claim every Study.run(study) returned outcome {
@@ -136,13 +151,13 @@ fn main() -> u8 {
       or result == if any row in outcome.rows { row.bounds.high <= study.target } { 0 } else { 1 }
   }
 
-  study = read_study() catch e {
+  Question { study, owned } = read_question() catch e {
     return if e.reason is :help { print_help(e.help) } else { cli.report(e) }
   }
 
   warn_if_slow(study)
   outcome = study.run()
-  io.with_stdout(add => add(report.render(study, outcome))) catch e {
+  io.with_stdout(add => add(report.render(study, outcome, owned))) catch e {
     return io.report(3, "spares: the report is incomplete: {e}")
   }
 

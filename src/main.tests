@@ -571,6 +571,88 @@ test "a batch's repair may be a trillionth of the period, or take no time" with 
   })
 }
 
+// Checks that --own adds just this line, in its place, and changes nothing else.
+fn expect_owned_line(arguments: Str, owned: Int, line: Str) {
+  without = run_command(arguments)
+  var stdout = ""
+  for each in without.stdout.lines() {
+    stdout.add("{each}\n")
+    if each.starts_with("Recommended") or each.starts_with("No recommendation") {
+      stdout.add("{line}\n")
+    }
+  }
+
+  expect stdout != without.stdout
+  expect run_command("{arguments} --own {owned}") == CommandResult { ..without, stdout }
+}
+
+test "--own says how a stock stands against the 8 that are recommended" with scenarios {
+  set_time_limit(120s)
+  (owned, line) = each(
+    (6, "Owned: 6 spares, insufficient. Buy 2 more."),
+    (8, "Owned: 8 spares, sufficient."),
+    (11, "Owned: 11 spares, sufficient. That's 3 more than recommended."),
+  )
+
+  with_tool(() => expect_owned_line("{question} --seed 42", owned, line))
+}
+
+test "--own with no recommendation ends at the verdict" with scenarios {
+  (owned, line) = each((1, "Owned: 1 spare, insufficient."), (6, "Owned: 6 spares, undecided."))
+  with_tool(() => expect_owned_line("{question} --seed 42 --spares 0..5", owned, line))
+}
+
+test "--own on a small budget counts up to the level that was shown to be sufficient"
+    with scenarios {
+  (owned, line) = each(
+    (0, "Owned: 0 spares, insufficient. Buy 10 more."),
+    (8, "Owned: 8 spares, undecided. Buy 2 more."),
+    (500, "Owned: 500 spares, sufficient. That's 490 more than recommended."),
+  )
+
+  with_tool(() => expect_owned_line("{question} --seed 42 --max-trials 1000", owned, line))
+}
+
+test "--own works at a running site with batches" with scenarios {
+  set_time_limit(120s)
+  site = "{question} --seed 42 --start running --batch 20/10y --spares 8..26"
+  with_tool(() => expect_owned_line(site, 8, "Owned: 8 spares, insufficient. Buy 16 more."))
+}
+
+test "--own writes its numbers with commas" with scenarios {
+  set_time_limit(120s)
+  fleet = "--servers 5000 --failure-rate 0% --repair 0d --batch 2500/1d --period 30d"
+  arguments = "{fleet} --target 10% --spares 1000..3000 --max-trials 1000 --seed 1"
+  with_tool(() => {
+    expect_owned_line(arguments, 1_200, "Owned: 1,200 spares, insufficient. Buy 1,300 more.")
+  })
+}
+
+// These reach below, among and above a Variation's levels.
+type Owned = Int where 0 <= it <= 20
+
+test "--own only adds a line, which follows from the table" (asked: Variation, owned: Owned)
+    with scenarios {
+  with_tool(() => {
+    levels = "--spares {asked.lowest}..{asked.lowest + asked.more}"
+    sampling = "--max-trials {asked.budget} --seed {asked.seed} --start {asked.start.name}"
+    arguments = "{question} --target {asked.target}% {levels} {sampling}"
+    expect_owned_line(
+      arguments,
+      owned,
+      reader.work_out_owned_line(run_command(arguments).stdout, owned),
+    )
+  })
+}
+
+test "anything but a whole number of spares is refused by the name --own" with scenarios {
+  wrong = each("5..8", "8..8", "-1", "+8", "1.5", "1,000", "1e3", "many", "72057594037927937", "")
+  with_tool(() => {
+    result = run_command("{question} --own {wrong}")
+    expect result.exit_code == 2 and result.stdout == "" and result.stderr.contains("--own")
+  })
+}
+
 test "help goes to standard output, and exits with 0" with scenarios {
   arguments = each("--help", "-h", "{question} --help")
   with_tool(() => {
@@ -579,6 +661,8 @@ test "help goes to standard output, and exits with 0" with scenarios {
     expect result.stdout.starts_with("usage: spares [options]\nSimulates server failures")
     expect result.stdout.contains("If the site is already in service, pass --start running")
     expect result.stdout.contains("pass a --batch SIZE/EVERY or SIZE/EVERY/REPAIR for each kind")
+    expect result.stdout.contains("pass --own to be told whether they're enough")
+    expect result.stdout.contains("\n  --own N ")
     expect result.stdout.ends_with("\n  -h, --help\n")
   })
 }
@@ -595,6 +679,7 @@ table Mistake     | arguments: Str       | message: Str {
   lost_repair     | "--repair 2e-14d"    | "a repair under a trillionth of the period is too short to simulate"
   bare_target     | "--target 0.5"       | "--target has to be a percentage with at most 9 decimal places, such as 2.5%"
   backward_levels | "--spares 4..2"      | "--spares has to be a number of spares (8) or a range from low to high (5..12)"
+  range_owned     | "--own 5..8"         | "--own has to be a whole number of spares, such as 0 or 8"
 }
 
 test "a wrong option is refused with its reason" with scenarios {

@@ -135,6 +135,17 @@ pub Candidates is Shown, FromText {
   }
 }
 
+// Such as 8.
+pub data Stock { spares: Size }
+
+pub Stock is Shown, FromText {
+  misfit = "has to be a whole number of spares, such as 0 or 8"
+
+  fn text(self) -> Text { "{@spares}" }
+
+  fn read(text: Str) -> Stock? { Stock { spares: try read_stock(text) } }
+}
+
 fn read_stock(text: Str) -> Size? { Size.of(try text.parse_digits(10)) }
 
 // Three dots aren't a range, or 0d...5d would be read as ending at half a day.

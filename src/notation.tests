@@ -120,6 +120,12 @@ test "candidates are one level or a range" {
   expect Candidates.read(each("", "-1", "5..4", "5..", "1.5", "0..99999999999999999999")) is none
 }
 
+test "a stock is written like a single level" (stock: Stock) {
+  expect Stock.read("{stock}") == stock
+  expect Candidates.read("{stock}")?.levels
+    == Levels { lowest: stock.spares, highest: stock.spares }
+}
+
 test "what's printed reads back the same" (percentage: Percentage, candidates: Candidates) {
   expect Percentage.read("{percentage}") == percentage
   expect Candidates.read("{candidates}") == candidates

@@ -79,3 +79,20 @@ pub fn expect_consistent(report: Str) {
   expect report.contains("every level tried is insufficient")
     == (sufficient.is_empty() and undecided.is_empty())
 }
+
+// Works out the "Owned" line by hand, from the table's verdicts.
+pub fn work_out_owned_line(report: Str, owned: Int) -> Text {
+  sufficient = levels_called(report, "sufficient")
+  var verdict = "undecided"
+  if sufficient.any(stock => stock <= owned) { verdict = "sufficient" }
+  if levels_called(report, "insufficient").any(stock => stock >= owned) { verdict = "insufficient" }
+
+  line = "Owned: {owned} {if owned == 1 { "spare" } else { "spares" }}, {verdict}."
+  recommended = sufficient.first() else return line
+  if owned < recommended { return "{line} Buy {recommended - owned} more." }
+  if owned > recommended {
+    return "{line} That's {owned - recommended} more than recommended."
+  }
+
+  line
+}
