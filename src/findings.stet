@@ -77,8 +77,29 @@ pub fn bounds_for(rows: [Row], stock: Size) -> Bounds {
     row.levels.lowest <= stock and result.high == row.bounds.high
   }
 
+  claim if every row in rows { row.levels.highest < stock } {
+    result.low == 0 and result.high == rows[rows.size - 1].bounds.high
+  }
+
+  claim if stock < rows[0].levels.lowest { result.low == rows[0].bounds.low and result.high == 100 }
+
   row = rows.first_where(each => stock <= each.levels.highest)
     else return Bounds { low: 0, high: rows[rows.size - 1].bounds.high }
 
   if stock < row.levels.lowest { Bounds { low: row.bounds.low, high: 100 } } else { row.bounds }
+}
+
+// A stock in the table has the range that the table gives it.
+pub proof fn tried_stock_keeps_its_range(rows: [Row], levels: Levels, at: Int, stock: Size) {
+  require covers(rows, levels), 0 <= at < rows.size, rows[at].levels.includes(stock)
+  claim bounds_for(rows, stock) == rows[at].bounds
+
+  rows_ascend(rows, levels, at)
+}
+
+proof fn rows_ascend(rows: [Row], levels: Levels, at: Int) {
+  require covers(rows, levels), 0 <= at < rows.size
+  claim every earlier in 0..at { rows[earlier].levels.highest < rows[at].levels.lowest }
+
+  if at > 0 { rows_ascend(rows, levels, at - 1) }
 }

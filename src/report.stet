@@ -10,6 +10,10 @@ import ./tally { Levels }
 pub fn render(study: Study, outcome: Outcome, owned: Size? = none) -> Text uses nothing {
   claim result.ends_with(conclusion(outcome.rows, study.target, owned))
 
+  // Nothing above the conclusion depends on the spares owned.
+  claim result
+    == "{describe_inputs(study, outcome)}\n{level_table(outcome.rows, study.target)}\n{conclusion(outcome.rows, study.target, owned)}"
+
   sections = [
     describe_inputs(study, outcome),
     level_table(outcome.rows, study.target),
@@ -168,6 +172,16 @@ fn conclusion(rows: [Row], target: Chance, owned: Size? = none) -> Text {
     result.ends_with(undecided_line(undecided_levels(rows, target)))
   }
 
+  // The spares owned add their line just after the recommendation, and change nothing else.
+  claim result
+    == recommendation_line(rows, target)
+      + (if owned is some(stock) { owned_line(rows, target, stock) } else { "" })
+      + (if undecided_levels(rows, target).is_empty() {
+        ""
+      } else {
+        undecided_line(undecided_levels(rows, target))
+      })
+
   undecided = undecided_levels(rows, target)
   var text = recommendation_line(rows, target)
   if owned is some(stock) { text.add(owned_line(rows, target, stock)) }
@@ -190,6 +204,17 @@ fn recommendation_line(rows: [Row], target: Chance) -> Text {
 // The verdict comes from the stock's own range, since one below the recommended level may only be
 // undecided.
 fn owned_line(rows: [Row], target: Chance, owned: Size) -> Text {
+  claim result.starts_with(
+    "Owned: {owned.with_noun("spare", "spares")}, {findings.bounds_for(rows, owned).verdict(target).name}."
+  )
+
+  // It says to buy just when the stock is below the recommended level, and then what makes it up.
+  claim match findings.recommend(rows, target) {
+    some(stock) if owned < stock =>
+      result.ends_with(". Buy {(stock - owned).with_commas()} more.\n")
+    else => not result.ends_with(" more.\n")
+  }
+
   verdict = findings.bounds_for(rows, owned).verdict(target)
   advice = match findings.recommend(rows, target) {
     some(stock) if owned < stock => " Buy {(stock - owned).with_commas()} more."
