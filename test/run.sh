@@ -26,6 +26,12 @@ expect_text 'output was lost'
 "$PROGRAM" $example --spares 0..72057594037927935 > report
 expect_text 'Recommended: 8 spares'
 
+# The largest stock only adds its line, however far it is from the levels tried.
+"$PROGRAM" $example > without
+"$PROGRAM" $example --own 72057594037927936 > report
+expect_text "sufficient. That's 72,057,594,037,927,928 more than recommended."
+grep -v '^Owned: ' report | diff without -
+
 # The largest budget isn't spent once the levels are settled.
 "$PROGRAM" $example --max-trials 1000000000000 > report
 expect_text 'Recommended: 8 spares'
