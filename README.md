@@ -41,6 +41,7 @@ Without `--max-trials 1000`, it settles every level after 25,600 trials, and rec
 | `--target PERCENT` | The highest acceptable chance of any shortage in the period. |
 | `--confidence PERCENT` | Optional. How surely all the ranges hold together, `95%` by default. |
 | `--spares LEVELS` | Optional. The levels to try, such as `8` or `5..12`. By default they run from 0 to one that's well clear of the target. |
+| `--own N` | Optional. The spares that you own now, on the shelf or away for repair. It's one whole number from 0. See below. |
 | `--max-trials N` | Optional. The most periods to simulate, 1,000,000 by default. |
 | `--seed N` | Optional. Without it, a fresh seed is drawn and printed. |
 
@@ -49,6 +50,19 @@ It exits with 0 if it recommends a level, 1 if it doesn't, 2 for a wrong option,
 The time goes by the number of simulated failures, and each machine of a batch, or that's away at the start, counts as one. On four cores, a million trials of 100,000 servers at the rates above take about 40 seconds.
 
 Memory has no cap. Each core needs 8 bytes for each machine that's in repair at once, so 100 million of them take about 800 MB a core. At a running site, that's about the failures in one mean repair time, however short the period is. A batch briefly needs another 8 bytes for each of its machines.
+
+## How many to buy
+If you own spares already, pass `--own N`. The report gets one more line, which says how your stock stands and what to do about it. The rest of the report and the exit code don't change, and it works with either start and with batches.
+
+    $ tmp/main --servers 2000 --failure-rate 4% --repair 3d..10d --period 1y --target 1% --seed 42 --own 6
+    ...
+    Recommended: 8 spares, the fewest shown to be sufficient.
+    Owned: 6 spares, insufficient. Buy 2 more.
+
+With `--own 8` the line is `Owned: 8 spares, sufficient.`, and with `--own 11` it's `Owned: 11 spares, sufficient. That's 3 more than recommended.` With no recommendation, it ends at the verdict.
+
+- **Your stock may be undecided.** With the first example's budget of 1,000 trials, `--own 8` gives `Owned: 8 spares, undecided. Buy 2 more.` That takes you to a level that was shown to be sufficient, but a larger `--max-trials` may show that you needn't buy any.
+- **N needn't be among the levels tried,** and doesn't add to them. More spares never run short more often, so a stock above them is sufficient if the highest is, and one below them is insufficient if the lowest is. Otherwise it's undecided, and you can widen `--spares` to try it.
 
 ## Which start to choose
 - **`--start running` if the site is already in service.** Each period begins at a random moment of a site that has run for a very long time, so some machines are away, partway through their repairs. A stock level counts every spare that you own, on the shelf or away. Starting with an empty shelf isn't a shortage until a failure finds it empty.
@@ -109,9 +123,12 @@ The proofs hold for every input, on runs that finish. That a run finishes, and d
 | A row's range is worked out from its own counts and its share of the error. The shares for both ends, all levels and all planned checks add up to what the confidence allows, to within float rounding. Sampling only stops at a planned check. | That the ranges therefore keep their confidence rests on textbook inequalities, and is only tested. |
 | A range contains the observed share. Each end is 0, 100% or a chance that the program's Chernoff formula rules out. | That formula, and that a range isn't needlessly wide, are only tested. |
 | A range is judged sufficient just when its top is at or below the target, and insufficient just when its bottom is above it. So a verdict is never wrong if the range contains the true chance. Rounding a range for the table never narrows it, or moves it across the target. | Writing the ranges and verdicts into the table is only tested. |
-| Sampling never goes past the budget, or on from a check that settled every level. If a level is undecided, the whole budget was simulated. | When the checks come is only tested. The "Trials" line, like the rest of the heading, is only tested. |
+| Sampling never goes past the budget, or on from a check that settled every level. If a level in the table is undecided, the whole budget was simulated. | When the checks come is only tested. The "Trials" line, like the rest of the heading, is only tested. |
 | The "Recommended" line names the smallest level whose range is sufficient. If there's none, it says "No recommendation". | The rest of that line is only tested. |
-| If any level is undecided, the report ends with an "Undecided" line that's made from exactly those levels. | How that line spells the levels, and that it's absent otherwise, are only tested. |
+| If any level in the table is undecided, the report ends with an "Undecided" line that's made from exactly those levels. | How that line spells the levels, and that it's absent otherwise, are only tested. |
+| The "Owned" line gives your stock the verdict of its own range. For a level that was tried, that's its row's range. Above the levels tried, it runs from 0 to the top of the highest level's range, and below them, from the bottom of the lowest level's to 100%. | That such a range holds the true chance of a stock that wasn't tried is only tested. |
+| The "Owned" line ends by telling you to buy just when you own fewer than are recommended, and those and the ones that you own add up to the recommended level. | The count in "more than recommended", and that the line otherwise ends at the verdict, are only tested. |
+| For a given study and its results, the spares owned add their line just after the recommendation, and change nothing else in the report. | That `--own` is read rightly, and doesn't change the study that's made from the options, is only tested. |
 | The command runs the study that it read from the options. It checks every write to standard output, including the help, and exits with 3 just when it's told that one failed. Otherwise, if it ran a study, it prints that study's report, and exits with 0 if a level is sufficient, and with 1 if none is. | A closed pipe ends the program before it's told. Reading the options, exiting with 2 for a wrong one, what the help says and choosing the default levels are only tested. |
 
 Checked by the compiler: the simulation and the report can't read a clock, a file or any randomness but the seed.
@@ -124,4 +141,5 @@ How the rest is tested:
 - **A running start** is compared, for all three kinds of repair, with the exact chances for the number of machines still away, and with a site that's simulated for a long time first. With exponential repairs, it's also compared with exact chances of a shortage.
 - **Batches** are compared with known chances for each start, and with a simulation that gives each kind its own clock. For a running start, that one is run for a long time first, and the machines still away from past batches are also compared with their exact mean and their exact chance of being none. The highest default level is simulated, to see that it's well clear of the target.
 - **The printed report** is read back for generated questions and generated rows. Its verdicts are checked against its own ranges, and its last lines and the exit code against those verdicts. The fleet in its heading is checked against the options.
+- **`--own`** is run on generated questions, with stocks below, among and above the levels tried. Its line is compared with one worked out from the printed table, and the rest of the output and the exit code with a run without it.
 - **A seed gives the same report** on one core as on several, by test/cores.sh. On a machine with one core, that script says that it was skipped. Without `--batch`, one seed's results are also compared with earlier ones, for each kind of repair: from before there was a `--start` for a full shelf, and from before there was a `--batch` for a running site. That such a run is about as fast as before was only measured by hand.
