@@ -111,29 +111,35 @@ If the first example's site also loses 20 servers at once every ten years, its 8
 - **The ranges** are Chernoff bounds, which hold for any number of trials. They're checked after 100 trials, at each doubling, and at the budget. The allowed error is divided evenly among both ends of every level's range at every one of those checks. That covers one run, so don't try seeds, or raise the budget bit by bit, until you like the answer.
 
 ## What's proved, and what's only tested
-The proofs hold for every input, on runs that finish. That a run finishes, and doesn't panic, is only tested.
+The proofs hold for every input, on runs that finish. They cover counting the shortages in the simulated periods, and going from those counts to a recommendation. They leave out these jobs, which are only tested:
+- **Reading your options,** which includes choosing the default levels, and refusing a wrong option with exit code 2.
+- **Simulating the site that you described.** That's drawing failures and repairs at the right rates up to the period's end, drawing the machines that are away at a running start, and keeping the trials independent.
+- **That the ranges hold the true chances with your confidence,** including the range of an owned stock that wasn't tried. This rests on textbook inequalities, and on the program's formula for them.
+- **The text of the report's heading and table,** and of the help. The rules below are about the numbers and verdicts behind the table, and not about how they're printed.
+- **That a run finishes,** and doesn't panic.
 
-| Proved | Where the proof stops |
+| Proved | Only tested |
 |-|-|
-| With either start, a simulated period counts as a shortage for a stock exactly when one of its own failures, single or batch, finds fewer spares on the shelf than the machines that it takes down. Every machine, including one that was away at the start, goes back to stock when its own repair ends. | That the failures, batches and repairs are drawn at the right rates, and up to the period's end, is only tested. |
-| A batch's size is within its kind's range. However quick the repairs, a period that has that batch is a shortage for every smaller stock. | That each size is equally likely, and that each machine draws its own repair, are only tested. |
-| A full start has nothing away, and takes none of the seed's random numbers. | That a running start draws the machines away as a long-running site would have them is only tested. |
-| The command never simulates a fleet whose mean repair, a batch's included, or mean gap between failures, would be changed by over a thousandth when it's added to a day of the period. | This covers lengths of time from 1e-25 to 1e25 days. That such a question is refused with a reason, and that others are accepted, are only tested. |
-| Every candidate level is in exactly one row. The row counts each of the reported trials once, and its shortages are those in which that level ran short. | That each trial has its own random stream is only tested. |
-| A row's range is worked out from its own counts and its share of the error. The shares for both ends, all levels and all planned checks add up to what the confidence allows, to within float rounding. Sampling only stops at a planned check. | That the ranges therefore keep their confidence rests on textbook inequalities, and is only tested. |
-| A range contains the observed share. Each end is 0, 100% or a chance that the program's Chernoff formula rules out. | That formula, and that a range isn't needlessly wide, are only tested. |
-| A range is judged sufficient just when its top is at or below the target, and insufficient just when its bottom is above it. So a verdict is never wrong if the range contains the true chance. Rounding a range for the table never narrows it, or moves it across the target. | Writing the ranges and verdicts into the table is only tested. |
-| Sampling never goes past the budget, or on from a check that settled every level. If a level in the table is undecided, the whole budget was simulated. | When the checks come is only tested. The "Trials" line, like the rest of the heading, is only tested. |
-| The "Recommended" line names the smallest level whose range is sufficient. If there's none, it says "No recommendation". | The rest of that line is only tested. |
-| If any level in the table is undecided, the report ends with an "Undecided" line that's made from exactly those levels. | How that line spells the levels, and that it's absent otherwise, are only tested. |
-| The "Owned" line gives your stock the verdict of its own range. For a level that was tried, that's its row's range. Above the levels tried, it runs from 0 to the top of the highest level's range, and below them, from the bottom of the lowest level's to 100%. | That such a range holds the true chance of a stock that wasn't tried is only tested. |
-| The "Owned" line ends by telling you to buy just when you own fewer than are recommended, and those and the ones that you own add up to the recommended level. | The count in "more than recommended", and that the line otherwise ends at the verdict, are only tested. |
-| For a given study and its results, the spares owned add their line just after the recommendation, and change nothing else in the report. | That `--own` is read rightly, and doesn't change the study that's made from the options, is only tested. |
-| The command runs the study that it read from the options. It checks every write to standard output, including the help, and exits with 3 just when it's told that one failed. Otherwise, if it ran a study, it prints that study's report, and exits with 0 if a level is sufficient, and with 1 if none is. | A closed pipe ends the program before it's told. Reading the options, exiting with 2 for a wrong one, what the help says and choosing the default levels are only tested. |
+| With either start, a period counts as a shortage exactly when one of its own failures finds fewer spares on the shelf than the machines that it takes down. Every machine, including one that was away at the start, goes back to stock when its own repair ends. | |
+| However quick the repairs, a batch is a shortage for any stock that's smaller than the batch. | |
+| A batch's size is drawn from within its SIZE. | That each size is equally likely, that the period gets the whole batch, and that each machine draws its own repair. |
+| A full start has nothing away, and uses none of the seed's random numbers. | That an old seed still gives its old report. |
+| A question is never simulated if the clock's rounding would change a mean repair, or the mean gap between failures, by over a thousandth. This covers times from 1e-25 to 1e25 days. | That you're told why, and that other questions are accepted. |
+| Every level tried has exactly one row, which counts every trial once, and counts a shortage just when that level ran short. | |
+| A row's range comes from its own counts, and contains the share of its trials that ran short. Each end is 0, 100% or a chance that the program's formula rules out. | That a range isn't needlessly wide. |
+| The error that your confidence allows is shared evenly among both ends of every level's range at every planned check, to within rounding. | |
+| A level is sufficient just when the top of its range is at or below your target, and insufficient just when the bottom is above it. So a verdict is never wrong if the range holds the true chance. Rounding a range for the table never narrows it, or changes its verdict. | |
+| Sampling stops at the first planned check that settles every level, or else at your budget, and never goes past it. So a level in the table is undecided only if the whole budget was spent. | That the checks come after 100 trials and at each doubling. |
+| The "Recommended" line names the smallest level tried that's sufficient. If there's none, it says "No recommendation". | The rest of that line. |
+| The levels picked out for the "Undecided" line are exactly those that are undecided. | That the line then lists them all. |
+| The "Owned" line gives your stock the verdict of its own range. If that level was tried, it's the level's range. Above the levels tried, it's from 0 to the top of the highest level's range. Below them, it's from the bottom of the lowest level's to 100%. | |
+| You're told to buy just when you own fewer than are recommended. Those that you buy and those that you own add up to the recommended level. | The count in "more than recommended", and that the line otherwise ends at the verdict. |
+| Given the same question and the same trials, `--own` adds its line just after the recommendation, and changes nothing else in the report. | That passing `--own` leaves the question and its trials the same. |
+| The command exits with 3 just when a write of the report or the help fails. Otherwise, once it has run the trials, it prints their report, and exits with 0 if a level is sufficient, and with 1 if none is. A closed pipe is the exception, since it ends the program at once. | |
 
 Checked by the compiler: the simulation and the report can't read a clock, a file or any randomness but the seed.
 
-Checked at run time, for every failure: it comes no earlier than the one before it, it takes down at least one machine, and none of their repairs ends before it. For a machine that's away at the start, its return day is a number. The proof about the shelf relies on these.
+Checked at run time, for every failure: it comes no earlier than the one before it, it takes down at least one machine, and none of their repairs ends before it. For a machine that's away at the start, its return day is a number. The first rule in the table relies on these.
 
 How the rest is tested:
 - **Confidence.** Each end's error is checked against exact binomial sums, and whole studies are run on many seeds against a known answer, for each start, with batches and without.
