@@ -8,6 +8,12 @@ fn with_tool(scene: fn()) { scenarios.run(main, autostart: false, scene) }
 const question = "--servers 2000 --failure-rate 4% --repair 3d..10d --period 1y --target 1%"
 const warning = "spares: a close call could take a while here. A lower --max-trials ends sooner.\n"
 
+// Adds the changes to the arguments, and leaves out the options that they replace.
+fn amend(arguments: Str, changes: Str) -> Text {
+  kept = arguments.words().list().chunks(2).filter(option => not changes.words().has(option[0]))
+  "{kept.map(option => option.join(" ")).join(" ")} {changes}"
+}
+
 test "a small budget leaves levels undecided, and they aren't recommended" with scenarios {
   expected = """
     Servers     2,000, with a failure rate of 4% a year
@@ -52,7 +58,7 @@ test "a seed gives the shortages that it always gave" with scenarios {
   )
 
   with_tool(() => {
-    report = run_command("{question} {fleet} --seed 42 --max-trials 1000").stdout
+    report = run_command("{amend(question, fleet)} --seed 42 --max-trials 1000").stdout
     rows = report.split_text("\n\n").list()[1].lines()
     expect rows[1..].map(row => row.words().list()[1]).join(" ") == shortages
   })
@@ -181,7 +187,7 @@ test "the verdicts, the conclusion and the exit code agree" (asked: Variation) w
     goal = "--target {asked.target}% --confidence {asked.confidence}%"
     levels = "--spares {asked.lowest}..{asked.lowest + asked.more}"
     sampling = "--max-trials {asked.budget} --seed {asked.seed} --start {asked.start.name}"
-    result = run_command("{question} {goal} {levels} {sampling}")
+    result = run_command("{amend(question, goal)} {levels} {sampling}")
     report = result.stdout
 
     reader.expect_consistent(report)
@@ -263,7 +269,7 @@ test "each run without a seed draws its own" with scenarios {
 
 test "a fleet that never fails needs no spares" with scenarios {
   with_tool(() => {
-    result = run_command("{question} --failure-rate 0%")
+    result = run_command(amend(question, "--failure-rate 0%"))
     expect result.exit_code == 0
     expect result.stdout.ends_with("Recommended: 0 spares, the fewest shown to be sufficient.\n")
   })
@@ -280,7 +286,7 @@ test "a run that could be long says so, outside the report" with scenarios {
 test "a huge budget could be long even if failures are rare" with scenarios {
   with_tool(() => {
     rare = "--servers 1 --period 1d --failure-rate 3.65%"
-    expect run_command("{question} {rare} --max-trials 1000000000000").stderr
+    expect run_command("{amend(question, rare)} --max-trials 1000000000000").stderr
       .contains("could take a while")
   })
 }
@@ -316,7 +322,7 @@ test "the machines away at the start count toward the limit of a trillion" with 
   )
 
   with_tool(() => {
-    result = run_command("{daily} {too_many} --start running")
+    result = run_command("{amend(daily, too_many)} --start running")
     expect result.exit_code == 2 and result.stdout == ""
     expect result.stderr.contains("over a trillion failures, counting the machines away")
   })
@@ -331,7 +337,7 @@ test "the limit of a trillion allows long repairs that stay under it" with scena
 
 test "a repair may be as short as a trillionth of the period, or take no time" with scenarios {
   accepted = each("1d", "exp:1d", "0d..2d", "0d", "exp:0d", "0d..0d")
-  long_period = "{question} --servers 1 --failure-rate 0.00000001% --period 1e12d --seed 42"
+  long_period = "--servers 1 --failure-rate 0.00000001% --period 1e12d --target 1% --seed 42"
   with_tool(() => {
     expect run_command("{long_period} --repair {accepted}").stdout.contains("Recommended: 1 spare,")
     for refused in ["0.99d", "exp:0.99d", "0d..1.99d"] {
@@ -362,11 +368,11 @@ test "a range's ends may be the same time in different units" with scenarios {
 
     """
   with_tool(() => {
-    sampling = "--seed 1 --max-trials 100"
-    result = run_command("{question} {sampling} --repair 0.1w..0.7d")
+    arguments = "{question} --seed 1 --max-trials 100"
+    result = run_command(amend(arguments, "--repair 0.1w..0.7d"))
     expect result == CommandResult { exit_code: 1, stdout: expected }
-    expect result == run_command("{question} {sampling} --repair 0.7d..0.7d")
-    expect run_command("{question} {sampling} --repair 0.71d..0.1w").exit_code == 2
+    expect result == run_command(amend(arguments, "--repair 0.7d..0.7d"))
+    expect run_command(amend(arguments, "--repair 0.71d..0.1w")).exit_code == 2
   })
 }
 
@@ -500,7 +506,7 @@ test "past batches aren't a shortage until the period has a failure" with scenar
 }
 
 test "a batch may be as large as the fleet, and no larger" with scenarios {
-  small = "{question} --servers 30 --max-trials 1"
+  small = amend(question, "--servers 30 --max-trials 1")
   with_tool(() => {
     expect run_command("{small} --batch 20..30/10y").stdout.contains("Batch       20 to 30 servers")
     expect run_command("{small} {each("", "--batch 5/1y")} --batch 20..31/10y") == CommandResult {
@@ -545,7 +551,7 @@ test "a batch's machines count toward the limit of a trillion" with scenarios {
   )
 
   with_tool(() => {
-    fleet = "--servers 1000000 --failure-rate 0% --repair 7d {too_many}"
+    fleet = amend("--servers 1000000 --failure-rate 0% --repair 7d", too_many)
     result = run_command("{fleet} --spares 5 --target 10% --seed 1")
     expect result.exit_code == 2 and result.stdout == ""
     expect result.stderr.contains("over a trillion failures")
@@ -561,7 +567,7 @@ test "the limit of a trillion allows batches that stay under it" with scenarios 
 
 test "a batch's repair may be a trillionth of the period, or take no time" with scenarios {
   (accepted, refused) = each(("1d", "0.99d"), ("exp:0d", "exp:0.99d"), ("0d..2d", "0d..1.99d"))
-  long_period = "{question} --failure-rate 0% --period 1e12d --seed 42 --batch 1/1e12d"
+  long_period = amend(question, "--failure-rate 0% --period 1e12d --seed 42 --batch 1/1e12d")
   message = "--batch: a repair under a trillionth of the period is too short to simulate"
   with_tool(() => {
     expect run_command("{long_period} --batch 3/1e12d/{accepted}").stdout
@@ -636,7 +642,7 @@ test "--own only adds a line, which follows from the table" (asked: Variation, o
   with_tool(() => {
     levels = "--spares {asked.lowest}..{asked.lowest + asked.more}"
     sampling = "--max-trials {asked.budget} --seed {asked.seed} --start {asked.start.name}"
-    arguments = "{question} --target {asked.target}% {levels} {sampling}"
+    arguments = amend(question, "--target {asked.target}% {levels} {sampling}")
     expect_owned_line(
       arguments,
       owned,
@@ -685,7 +691,7 @@ table Mistake     | arguments: Str       | message: Str {
 test "a wrong option is refused with its reason" with scenarios {
   mistake = each(Mistake.all)
   with_tool(() => {
-    expect run_command("{question} {mistake.arguments}")
+    expect run_command(amend(question, mistake.arguments))
       == CommandResult { exit_code: 2, stderr: "spares: {mistake.message} (see --help)\n" }
   })
 }

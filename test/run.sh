@@ -37,21 +37,22 @@ grep -v '^Owned: ' report | diff without -
 expect_text 'Recommended: 8 spares'
 
 # A million servers, with 40,000 failures in each period.
-"$PROGRAM" $example --servers 1000000 --max-trials 2000 > report
+rates="--failure-rate 4% --repair 3d..10d --target 1% --seed 42"
+"$PROGRAM" $rates --servers 1000000 --period 1y --max-trials 2000 > report
 expect_text 'Trials      2,000'
 expect_text 'Undecided: '
 expect_text 'Recommended: '
 
 # Over a week, a large site needs more spares if it's already running.
-week="$example --servers 100000 --period 1w"
+week="$rates --servers 100000 --period 1w"
 "$PROGRAM" $week > report
 expect_text 'Recommended: 85 spares'
 "$PROGRAM" $week --start running > report
 expect_text 'Recommended: 99 spares'
 
 # A million machines are away as each period begins.
-"$PROGRAM" $example --servers 1000000 --failure-rate 100% --repair 0y..2y --period 1d \
-  --target 50% --max-trials 100 --start running > report
+"$PROGRAM" --servers 1000000 --failure-rate 100% --repair 0y..2y --period 1d \
+  --target 50% --seed 42 --max-trials 100 --start running > report
 expect_text 'Recommended: 1,00'
 
 # Losing 20 servers at once every ten years takes three times the spares.
@@ -59,8 +60,8 @@ expect_text 'Recommended: 1,00'
 expect_text 'Recommended: 24 spares'
 
 # A batch takes down all of a million servers, and its instant repairs don't help it.
-whole_site="$example --servers 1000000 --failure-rate 0% --target 20% --max-trials 100"
-"$PROGRAM" $whole_site --batch 1000000/1y/0d > report
+whole_site="--servers 1000000 --failure-rate 0% --repair 3d..10d --seed 42 --max-trials 100"
+"$PROGRAM" $whole_site --batch 1000000/1y/0d --period 1y --target 20% > report
 expect_text 'Recommended: 1,000,000 spares'
 
 # Twice that is plenty for a day from a full shelf, but not with past batches still away.
