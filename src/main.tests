@@ -695,3 +695,32 @@ test "a wrong option is refused with its reason" with scenarios {
       == CommandResult { exit_code: 2, stderr: "spares: {mistake.message} (see --help)\n" }
   })
 }
+
+test "a second --repair is refused, and doesn't replace the first" with scenarios {
+  with_tool(() => {
+    expect run_command("{amend(question, "--repair 30d --repair 1d")} --seed 42")
+      == CommandResult { exit_code: 2, stderr: "spares: --repair was given twice (see --help)\n" }
+  })
+}
+
+test "every option in the help but --batch is refused twice, even with one value" with scenarios {
+  arguments = "{question} --batch 2/1y --start full --confidence 95% --spares 9 --own 8 --max-trials 1000 --seed 42"
+  separator = each(" ", "=")
+  with_tool(() => {
+    given = Map.of_pairs(arguments.words().list().chunks(2).map(pair => (pair[0], pair[1])))
+    listed = run_command("--help").stdout.lines().filter(line => line.starts_with("  --"))
+    expect listed.size == given.size
+
+    for line in listed {
+      name = line.words().list()[0]
+      value = given.get(name) else panic("this test needs a value for each option")
+      result = run_command("{arguments} {name}{separator}{value}")
+      if name == "--batch" {
+        expect result.stdout.count("\nBatch ") == 2
+      } else {
+        expect result
+          == CommandResult { exit_code: 2, stderr: "spares: {name} was given twice (see --help)\n" }
+      }
+    }
+  })
+}
