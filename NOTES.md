@@ -12,6 +12,7 @@
 6. The same seed and inputs give me the same report. Without `--batch`, it's the report that they gave before there was a `--batch`, about as fast. From a full shelf, that's also the one from before there was a `--start`, apart from the Start line.
 7. Whenever I'm told to buy spares, those and the ones that I own add up to the recommended level.
 8. `--own` only adds its line. For a seed and inputs, the rest of the report and the exit code are the same with it as without it.
+9. No value that I give is silently replaced by another.
 
 ## Other rules
 - A machine from an earlier failure that comes back at the very moment of a failure can serve as a spare for it. None of a batch's own machines can, even with a repair of `0d`.

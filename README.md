@@ -45,6 +45,8 @@ Without `--max-trials 1000`, it settles every level after 25,600 trials, and rec
 | `--max-trials N` | Optional. The most periods to simulate, 1,000,000 by default. |
 | `--seed N` | Optional. Without it, a fresh seed is drawn and printed. |
 
+Only `--batch` can be repeated. Any other option in the table is refused if it's given twice, even with the same value, so none of your values is silently replaced by another.
+
 It exits with 0 if it recommends a level, 1 if it doesn't, 2 for a wrong option, and 3 if the report or the help couldn't be written. A closed pipe ends it with the usual 141.
 
 The time goes by the number of simulated failures, and each machine of a batch, or that's away at the start, counts as one. On four cores, a million trials of 100,000 servers at the rates above take about 40 seconds.
@@ -112,7 +114,7 @@ If the first example's site also loses 20 servers at once every ten years, its 8
 
 ## What's proved, and what's only tested
 The proofs hold for every input, on runs that finish. They cover counting the shortages in the simulated periods, and going from those counts to a recommendation. They leave out these jobs, which are only tested:
-- **Reading your options,** which includes choosing the default levels, and refusing a wrong option with exit code 2.
+- **Reading your options,** which includes choosing the default levels, and refusing a wrong or repeated option with exit code 2.
 - **Simulating the site that you described.** That's drawing failures and repairs at the right rates up to the period's end, drawing the machines that are away at a running start, and keeping the trials independent.
 - **That the ranges hold the true chances with your confidence,** including the range of an owned stock that wasn't tried. This rests on textbook inequalities, and on the program's formula for them.
 - **The text of the report's heading and table,** and of the help. The rules below are about the numbers and verdicts behind the table, and not about how they're printed.

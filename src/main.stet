@@ -53,7 +53,7 @@ Options is cli.Cli {
 data Question { study: Study, owned: Size? }
 
 fn read_question() -> Question {
-  options = cli.read<Options>("spares", prints_help: false)
+  options = cli.read<Options>("spares", reject_repeats: true, prints_help: false)
   Question { study: plan_study(options), owned: options.own?.spares }
 }
 
