@@ -7,6 +7,7 @@ fn with_tool(scene: fn()) { scenarios.run(main, autostart: false, scene) }
 
 const question = "--servers 2000 --failure-rate 4% --repair 3d..10d --period 1y --target 1%"
 const warning = "spares: a close call could take a while here. A lower --max-trials ends sooner.\n"
+const start_warning = "spares: this assumes that no spare is away for repair as the period begins. For a site in service, pass --start running.\n"
 
 // Adds the changes to the arguments, and leaves out the options that they replace.
 fn amend(arguments: Str, changes: Str) -> Text {
@@ -648,6 +649,18 @@ test "--own only adds a line, which follows from the table" (asked: Variation, o
       owned,
       reader.work_out_owned_line(run_command(arguments).stdout, owned),
     )
+  })
+}
+
+test "a stock that's only enough from a full shelf comes with a warning" with scenarios {
+  set_time_limit(120s)
+  arguments = amend(question, "--servers 100000 --period 1w --seed 42 --spares 85..87 --own 85")
+  with_tool(() => {
+    result = run_command(arguments)
+    expect result.stdout.ends_with("Owned: 85 spares, sufficient.\n")
+    expect result == CommandResult { stdout: result.stdout, stderr: start_warning }
+    expect run_command("{arguments} --start running").stdout
+      .ends_with("Owned: 85 spares, insufficient.\n")
   })
 }
 

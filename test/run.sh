@@ -50,6 +50,11 @@ expect_text 'Recommended: 85 spares'
 "$PROGRAM" $week --start running > report
 expect_text 'Recommended: 99 spares'
 
+# A warning about the start comes last, so that it doesn't scroll away.
+"$PROGRAM" $week --own 85 > both 2>&1
+tail -n 1 both > report
+expect_text 'spares: this assumes that no spare is away for repair'
+
 # A million machines are away as each period begins.
 "$PROGRAM" --servers 1000000 --failure-rate 100% --repair 0y..2y --period 1d \
   --target 50% --seed 42 --max-trials 100 --start running > report
