@@ -179,16 +179,19 @@ data Variation {
   lowest: Int where 0 <= it <= 10,
   more: Int where 0 <= it <= 8,
   budget: Int where 1 <= it <= 500,
-  start: Start,
+  start: Start?,
   seed: u64,
+}
+
+fn Variation.sampling(self) -> Text {
+  start = if @start is some(chosen) { "--start {chosen.name}" } else { "" }
+  "--spares {@lowest}..{@lowest + @more} --max-trials {@budget} --seed {@seed} {start}"
 }
 
 test "the verdicts, the conclusion and the exit code agree" (asked: Variation) with scenarios {
   with_tool(() => {
     goal = "--target {asked.target}% --confidence {asked.confidence}%"
-    levels = "--spares {asked.lowest}..{asked.lowest + asked.more}"
-    sampling = "--max-trials {asked.budget} --seed {asked.seed} --start {asked.start.name}"
-    result = run_command("{amend(question, goal)} {levels} {sampling}")
+    result = run_command("{amend(question, goal)} {asked.sampling()}")
     report = result.stdout
 
     reader.expect_consistent(report)
@@ -578,7 +581,7 @@ test "a batch's repair may be a trillionth of the period, or take no time" with 
   })
 }
 
-// Checks that --own adds just this line, in its place, and changes nothing else.
+// Checks that --own adds just this line, in its place, and a warning if no start was chosen.
 fn expect_owned_line(arguments: Str, owned: Int, line: Str) {
   without = run_command(arguments)
   var stdout = ""
@@ -590,7 +593,9 @@ fn expect_owned_line(arguments: Str, owned: Int, line: Str) {
   }
 
   expect stdout != without.stdout
-  expect run_command("{arguments} --own {owned}") == CommandResult { ..without, stdout }
+  expect not without.stderr.contains("--start")
+  stderr = without.stderr + if arguments.contains("--start") { "" } else { start_warning }
+  expect run_command("{arguments} --own {owned}") == CommandResult { ..without, stdout, stderr }
 }
 
 test "--own says how a stock stands against the 8 that are recommended" with scenarios {
@@ -641,9 +646,7 @@ type Owned = Int where 0 <= it <= 20
 test "--own only adds a line, which follows from the table" (asked: Variation, owned: Owned)
     with scenarios {
   with_tool(() => {
-    levels = "--spares {asked.lowest}..{asked.lowest + asked.more}"
-    sampling = "--max-trials {asked.budget} --seed {asked.seed} --start {asked.start.name}"
-    arguments = amend(question, "--target {asked.target}% {levels} {sampling}")
+    arguments = amend(question, "--target {asked.target}% {asked.sampling()}")
     expect_owned_line(
       arguments,
       owned,
