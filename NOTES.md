@@ -11,11 +11,12 @@
 5. Sampling never goes past my trial budget, and never leaves a level that it tries undecided while there's budget left.
 6. The same seed and inputs give me the same report. Without `--batch`, it's the report that they gave before there was a `--batch`, about as fast. From a full shelf, that's also the one from before there was a `--start`, apart from the Start line.
 7. Whenever I'm told to buy spares, those and the ones that I own add up to the recommended level.
-8. `--own` only adds its line. For a seed and inputs, the rest of the report and the exit code are the same with it as without it.
+8. `--own` only adds its line to the report. For a seed and inputs, the rest of the report and the exit code are the same with it as without it.
 9. No value that I give is silently replaced by another.
 
 ## Other rules
 - A machine from an earlier failure that comes back at the very moment of a failure can serve as a spare for it. None of a batch's own machines can, even with a repair of `0d`.
+- The warning for `--own` without `--start` is written even if the report couldn't be, since part of it may have got out. It isn't after a closed pipe, which ends the program at once.
 - Levels that ran short in the same periods share one row of the table.
 - Every level's range comes from the last check, so a level that settled early goes on being sampled with the others.
 - More spares never run short more often. So an owned stock above the levels tried has a range from 0% to the top of the highest level's, and one below them has a range from the bottom of the lowest level's to 100%. If that leaves it undecided, it takes no more trials, and isn't in the "Undecided" line.

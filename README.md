@@ -56,12 +56,16 @@ Memory has no cap. Each core needs 8 bytes for each machine that's in repair at 
 ## How many to buy
 If you own spares already, pass `--own N`. The report gets one more line, which says how your stock stands and what to do about it. The rest of the report and the exit code don't change, and it works with either start and with batches.
 
-    $ tmp/main --servers 2000 --failure-rate 4% --repair 3d..10d --period 1y --target 1% --seed 42 --own 6
+    $ tmp/main --servers 2000 --failure-rate 4% --repair 3d..10d --period 1y --target 1% --seed 42 --start full --own 6
     ...
     Recommended: 8 spares, the fewest shown to be sufficient.
     Owned: 6 spares, insufficient. Buy 2 more.
 
 With `--own 8` the line is `Owned: 8 spares, sufficient.`, and with `--own 11` it's `Owned: 11 spares, sufficient. That's 3 more than recommended.` With no recommendation, it ends at the verdict.
+
+- **Choose a start.** N counts the spares that are away for repair, but the default start puts them all on the shelf. So without `--start`, this goes to standard error after the report. Either `--start` turns it off.
+
+      spares: this assumes that no spare is away for repair as the period begins. For a site in service, pass --start running.
 
 - **Your stock may be undecided.** With the first example's budget of 1,000 trials, `--own 8` gives `Owned: 8 spares, undecided. Buy 2 more.` That takes you to a level that was shown to be sufficient, but a larger `--max-trials` may show that you needn't buy any.
 - **N needn't be among the levels tried,** and doesn't add to them. More spares never run short more often, so a stock above them is sufficient if the highest is, and one below them is insufficient if the lowest is. Otherwise it's undecided, and you can widen `--spares` to try it.
@@ -149,5 +153,5 @@ How the rest is tested:
 - **A running start** is compared, for all three kinds of repair, with the exact chances for the number of machines still away, and with a site that's simulated for a long time first. With exponential repairs, it's also compared with exact chances of a shortage.
 - **Batches** are compared with known chances for each start, and with a simulation that gives each kind its own clock. For a running start, that one is run for a long time first, and the machines still away from past batches are also compared with their exact mean and their exact chance of being none. The highest default level is simulated, to see that it's well clear of the target.
 - **The printed report** is read back for generated questions and generated rows. Its verdicts are checked against its own ranges, and its last lines and the exit code against those verdicts. The fleet in its heading is checked against the options.
-- **`--own`** is run on generated questions, with stocks below, among and above the levels tried. Its line is compared with one worked out from the printed table, and the rest of the output and the exit code with a run without it.
+- **`--own`** is run on generated questions, with stocks below, among and above the levels tried. Its line is compared with one worked out from the printed table, and the rest of the output and the exit code with a run without it. The warning about the start has to come just when no start was chosen, and test/run.sh checks that it comes last.
 - **A seed gives the same report** on one core as on several, by test/cores.sh. On a machine with one core, that script says that it was skipped. Without `--batch`, one seed's results are also compared with earlier ones, for each kind of repair: from before there was a `--start` for a full shelf, and from before there was a `--batch` for a running site. That such a run is about as fast as before was only measured by hand.

@@ -6,7 +6,7 @@ import ./findings
 import ./fleet { Fleet, Servers, Start, limits_keep_time, most_failures }
 import ./notation { BatchKind, Candidates, Percentage, RepairTimes, Span, Stock }
 import ./report
-import ./study { Study, default_levels }
+import ./study { Outcome, Study, default_levels }
 
 // Simulating this many failures takes most of a minute on one core.
 const slow_run_failures = 1e9
@@ -28,7 +28,7 @@ data Options {
   repair: RepairTimes,  // repair time: always 7d, evenly from 3d..10d, or exp:7d on average
   batches: List<BatchKind>,  // servers that fail together, such as 20/10y or 5..15/90d/exp:30d
   period: Period,  // the planning period, such as 36h, 90d, 2w or 1.5y
-  start: Start = :full,  // a new site's full shelf, or a running site with repairs under way
+  start: Start?,  // a new site's full shelf (the default), or a running site with repairs under way
   target: Probability,  // the highest acceptable chance of a shortage, such as 1%
   confidence: Probability = Percentage { value: 95 },  // how surely all the ranges hold
   spares: Candidates?,  // the levels to try, such as 8 or 5..12 (default: from 0 to plenty)
@@ -50,11 +50,15 @@ Options is cli.Cli {
 }
 
 // The spares owned are kept out of the study, so that they can't change what's sampled.
-data Question { study: Study, owned: Size? }
+data Question { study: Study, owned: Size?, is_start_chosen: Bool }
 
 fn read_question() -> Question {
   options = cli.read<Options>("spares", reject_repeats: true, prints_help: false)
-  Question { study: plan_study(options), owned: options.own?.spares }
+  Question {
+    study: plan_study(options),
+    owned: options.own?.spares,
+    is_start_chosen: options.start is not none,
+  }
 }
 
 fn plan_study(options: Options) -> Study {
@@ -63,7 +67,7 @@ fn plan_study(options: Options) -> Study {
     failure_rate: F64(options.failure_rate.value) / 100.0,
     repair: options.repair.repair,
     period: options.period.days,
-    start: options.start,
+    start: options.start else :full,
     batches: options.batches.map(kind => kind.batch),
   }
 
@@ -121,6 +125,15 @@ fn print_help(lines: [LogLine]) -> u8 {
   0
 }
 
+// Returns the exit code.
+fn print_report(study: Study, outcome: Outcome, owned: Size?) -> u8 {
+  io.with_stdout(add => add(report.render(study, outcome, owned))) catch e {
+    return io.report(3, "spares: the report is incomplete: {e}")
+  }
+
+  if findings.recommend(outcome.rows, study.target) is none { 1 } else { 0 }
+}
+
 fn main() -> u8 {
   // It runs the study that was asked for.
   claim before Study.run(study) {
@@ -151,15 +164,20 @@ fn main() -> u8 {
       or result == if any row in outcome.rows { row.bounds.high <= study.target } { 0 } else { 1 }
   }
 
-  Question { study, owned } = read_question() catch e {
+  Question { study, owned, is_start_chosen } = read_question() catch e {
     return if e.reason is :help { print_help(e.help) } else { cli.report(e) }
   }
 
   warn_if_slow(study)
   outcome = study.run()
-  io.with_stdout(add => add(report.render(study, outcome, owned))) catch e {
-    return io.report(3, "spares: the report is incomplete: {e}")
+  exit_code = print_report(study, outcome, owned)
+
+  // This comes last, so that a long table doesn't scroll it away.
+  if owned is not none and not is_start_chosen {
+    Log.line(
+      "spares: this assumes that no spare is away for repair as the period begins. For a site in service, pass --start running."
+    )
   }
 
-  if findings.recommend(outcome.rows, study.target) is none { 1 } else { 0 }
+  exit_code
 }

@@ -16,7 +16,13 @@ code=0
 [ "$code" -eq 3 ] || { echo "expected exit code 3 for lost output, but got $code"; exit 1; }
 expect_text 'the report is incomplete'
 
-# Nor may help that can't be written look like a success, or a crash.
+# Part of a report may have got out, so the warning about the start isn't lost with the rest.
+code=0
+"$PROGRAM" $example --own 8 1< /dev/null 2> report || code=$?
+[ "$code" -eq 3 ] || { echo "expected exit code 3 for lost output, but got $code"; exit 1; }
+expect_text 'pass --start running'
+
+# Help that can't be written mustn't look like a success, or a crash.
 code=0
 "$PROGRAM" --help 1< /dev/null 2> report || code=$?
 [ "$code" -eq 3 ] || { echo "expected exit code 3 for lost help, but got $code"; exit 1; }
@@ -28,7 +34,7 @@ expect_text 'Recommended: 8 spares'
 
 # The largest stock only adds its line, however far it is from the levels tried.
 "$PROGRAM" $example > without
-"$PROGRAM" $example --own 72057594037927936 > report
+"$PROGRAM" $example --start full --own 72057594037927936 > report
 expect_text "sufficient. That's 72,057,594,037,927,928 more than recommended."
 grep -v '^Owned: ' report | diff without -
 
