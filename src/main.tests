@@ -617,12 +617,30 @@ test "--own with no recommendation ends at the verdict" with scenarios {
 test "--own on a small budget counts up to the level that was shown to be sufficient"
     with scenarios {
   (owned, line) = each(
-    (0, "Owned: 0 spares, insufficient. Buy 10 more."),
-    (8, "Owned: 8 spares, undecided. Buy 2 more."),
+    (0, "Owned: 0 spares, insufficient. 10 more would be enough, but fewer may do."),
+    (7, "Owned: 7 spares, insufficient. 3 more would be enough, but fewer may do."),
+    (8, "Owned: 8 spares, undecided. 2 more would be enough, but you may need none."),
     (500, "Owned: 500 spares, sufficient. That's 490 more than recommended."),
   )
 
   with_tool(() => expect_owned_line("{question} --seed 42 --max-trials 1000", owned, line))
+}
+
+test "--own doesn't say to buy a fleet of spares for a batch that's as rare as the target"
+    with scenarios {
+  set_time_limit(120s)
+  site = "{question} --seed 42 --start full --batch 2000/101y --spares 8..2005 --max-trials 100000"
+  line = "Owned: 12 spares, undecided. 1,989 more would be enough, but you may need none."
+  with_tool(() => {
+    expect run_command("{site} --own 12").stdout.lines().has(line)
+  })
+}
+
+test "--own doesn't say to buy when lower levels weren't tried" with scenarios {
+  line = "Owned: 10 spares, undecided. 10 more would be enough, but you may need none."
+  with_tool(
+    () => expect_owned_line("{question} --seed 42 --start running --spares 20..25", 10, line)
+  )
 }
 
 test "--own works at a running site with batches" with scenarios {
