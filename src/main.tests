@@ -685,6 +685,18 @@ test "a stock that's only enough from a full shelf comes with a warning" with sc
   })
 }
 
+test "it never says to buy while a smaller stock might do" (asked: Variation, owned: Owned)
+    with scenarios {
+  with_tool(() => {
+    arguments = amend(question, "--target {asked.target}% {asked.sampling()} --own {owned}")
+    report = run_command(arguments).stdout
+    if report.contains("Buy") {
+      expect report.contains(", insufficient. Buy ")
+      expect reader.levels_called(report, "undecided").is_empty()
+    }
+  })
+}
+
 test "anything but a whole number of spares is refused by the name --own" with scenarios {
   wrong = each("5..8", "8..8", "-1", "+8", "1.5", "1,000", "1e3", "many", "72057594037927937", "")
   with_tool(() => {

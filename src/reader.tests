@@ -89,7 +89,14 @@ pub fn work_out_owned_line(report: Str, owned: Int) -> Text {
 
   line = "Owned: {owned} {if owned == 1 { "spare" } else { "spares" }}, {verdict}."
   recommended = sufficient.first() else return line
-  if owned < recommended { return "{line} Buy {recommended - owned} more." }
+  if owned < recommended {
+    more = recommended - owned
+    insufficient = levels_called(report, "insufficient")
+    if insufficient.has(recommended - 1) { return "{line} Buy {more} more." }
+    doubt = if verdict == "undecided" { "you may need none" } else { "fewer may do" }
+    return "{line} {more} more would be enough, but {doubt}."
+  }
+
   if owned > recommended {
     return "{line} That's {owned - recommended} more than recommended."
   }

@@ -208,6 +208,14 @@ fn owned_line(rows: [Row], target: Chance, owned: Size) -> Text {
     "Owned: {owned.with_noun("spare", "spares")}, {findings.bounds_for(rows, owned).verdict(target).name}."
   )
 
+  // It never says to buy unless each smaller purchase, or a larger stock than that one gives, was
+  // shown to be insufficient. That includes buying none.
+  claim if result.ends_with(" more.\n") {
+    findings.recommend(rows, target) is some(stock) and every level in owned..stock {
+      any row in rows { level <= row.levels.highest and row.bounds.low > target }
+    }
+  }
+
   // It says to buy just when the stock is below the recommended level, and then what makes it up.
   claim match findings.recommend(rows, target) {
     some(stock) if owned < stock =>
