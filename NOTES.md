@@ -1,7 +1,7 @@
 # Notes
 
 ## Open questions
-- The ticket for `--own` calls a stock insufficient whenever it's below the recommended level. That clashes with rule 1 where the stock is undecided in the table, or is below every level tried and the lowest of those isn't insufficient. Rule 1 is kept, so the line reads `Owned: 8 spares, undecided. Buy 2 more.` Is buying still the advice that you want there? A larger `--max-trials` or a wider `--spares` might show that 8 are enough.
+None.
 
 ## Rules that must always hold
 1. A level is called sufficient or insufficient only when its whole range lies on that side of my target. Otherwise it's undecided. That includes the stock that I own.
@@ -10,7 +10,7 @@
 4. With either start, a period counts as a shortage exactly when one of its own failures, single or batch, finds fewer spares on the shelf than the machines that it takes down. Every machine, including one that was away at the start, goes back to stock when its own repair ends.
 5. Sampling never goes past my trial budget, and never leaves a level that it tries undecided while there's budget left.
 6. The same seed and inputs give me the same report. Without `--batch`, it's the report that they gave before there was a `--batch`, about as fast. From a full shelf, that's also the one from before there was a `--start`, apart from the Start line.
-7. Whenever I'm told to buy spares, those and the ones that I own add up to the recommended level.
+7. I'm told to "Buy" only when every smaller purchase was shown to be insufficient. Any number that I'm told to buy, or that would be enough, adds up with my stock to the recommended level.
 8. `--own` only adds its line to the report. For a seed and inputs, the rest of the report and the exit code are the same with it as without it.
 9. No value that I give is silently replaced by another.
 

@@ -67,7 +67,11 @@ With `--own 8` the line is `Owned: 8 spares, sufficient.`, and with `--own 11` i
 
       spares: this assumes that no spare is away for repair as the period begins. For a site in service, pass --start running.
 
-- **Your stock may be undecided.** With the first example's budget of 1,000 trials, `--own 8` gives `Owned: 8 spares, undecided. Buy 2 more.` That takes you to a level that was shown to be sufficient, but a larger `--max-trials` may show that you needn't buy any.
+- **It says "Buy" only when no smaller purchase would do,** which is when the level just below the recommended one was shown to be insufficient. If that level is undecided, or wasn't tried, the line goes by your stock's verdict. With the first example's budget of 1,000 trials, `--own 7` and `--own 8` give these. A larger `--max-trials`, or a wider `--spares`, may settle it.
+
+      Owned: 7 spares, insufficient. 3 more would be enough, but fewer may do.
+      Owned: 8 spares, undecided. 2 more would be enough, but you may need none.
+
 - **N needn't be among the levels tried,** and doesn't add to them. More spares never run short more often, so a stock above them is sufficient if the highest is, and one below them is insufficient if the lowest is. Otherwise it's undecided, and you can widen `--spares` to try it.
 
 ## Which start to choose
@@ -139,7 +143,7 @@ The proofs hold for every input, on runs that finish. They cover counting the sh
 | The "Recommended" line names the smallest level tried that's sufficient. If there's none, it says "No recommendation". | The rest of that line. |
 | The levels picked out for the "Undecided" line are exactly those that are undecided. | That the line then lists them all. |
 | The "Owned" line gives your stock the verdict of its own range. If that level was tried, it's the level's range. Above the levels tried, it's from 0 to the top of the highest level's range. Below them, it's from the bottom of the lowest level's to 100%. | |
-| You're told to buy just when you own fewer than are recommended. Those that you buy and those that you own add up to the recommended level. | The count in "more than recommended", and that the line otherwise ends at the verdict. |
+| You're told to "Buy" just when you own fewer than are recommended, and the level just below that one is insufficient. So every smaller purchase leaves you at or below a level that was shown to be insufficient. If you own fewer in any other case, you're told how many would be enough, and that fewer may do if your stock is insufficient, or else that you may need none. Either number adds up with your stock to the recommended level. | The count in "more than recommended", and that the line otherwise ends at the verdict. |
 | Given the same question and the same trials, `--own` adds its line just after the recommendation, and changes nothing else in the report. | That passing `--own` leaves the question and its trials the same. |
 | The command exits with 3 just when a write of the report or the help fails. Otherwise, once it has run the trials, it prints their report, and exits with 0 if a level is sufficient, and with 1 if none is. A closed pipe is the exception, since it ends the program at once. | |
 

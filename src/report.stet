@@ -208,29 +208,46 @@ fn owned_line(rows: [Row], target: Chance, owned: Size) -> Text {
     "Owned: {owned.with_noun("spare", "spares")}, {findings.bounds_for(rows, owned).verdict(target).name}."
   )
 
-  // It never says to buy unless each smaller purchase, or a larger stock than that one gives, was
-  // shown to be insufficient. That includes buying none.
+  // It never says to buy unless every smaller purchase, including none, leaves the stock at or
+  // below a level that was shown to be insufficient.
   claim if result.ends_with(" more.\n") {
     findings.recommend(rows, target) is some(stock) and every level in owned..stock {
       any row in rows { level <= row.levels.highest and row.bounds.low > target }
     }
   }
 
-  // It says to buy just when the stock is below the recommended level, and then what makes it up.
+  // A stock below the recommended level is told what makes it up, and how sure that need is.
   claim match findings.recommend(rows, target) {
-    some(stock) if owned < stock =>
+    some(stock) if owned < stock and findings.bounds_for(rows, stock - 1).low > target =>
       result.ends_with(". Buy {(stock - owned).with_commas()} more.\n")
+    some(stock) if owned < stock and findings.bounds_for(rows, owned).low > target =>
+      result.ends_with(
+        ". {(stock - owned).with_commas()} more would be enough, but fewer may do.\n"
+      )
+    some(stock) if owned < stock => result.ends_with(
+      ". {(stock - owned).with_commas()} more would be enough, but you may need none.\n"
+    )
     else => not result.ends_with(" more.\n")
   }
 
   verdict = findings.bounds_for(rows, owned).verdict(target)
-  advice = match findings.recommend(rows, target) {
-    some(stock) if owned < stock => " Buy {(stock - owned).with_commas()} more."
-    some(stock) if owned > stock => " That's {(owned - stock).with_commas()} more than recommended."
-    else => ""
+  line = "Owned: {owned.with_noun("spare", "spares")}, {verdict.name}."
+  stock = findings.recommend(rows, target) else return "{line}\n"
+  if owned == stock { return "{line}\n" }
+  if owned > stock {
+    return "{line} That's {(owned - stock).with_commas()} more than recommended.\n"
   }
 
-  "Owned: {owned.with_noun("spare", "spares")}, {verdict.name}.{advice}\n"
+  more = (stock - owned).with_commas()
+  if findings.bounds_for(rows, stock - 1).verdict(target) == :insufficient {
+    return "{line} Buy {more} more.\n"
+  }
+
+  if verdict == :insufficient {
+    return "{line} {more} more would be enough, but fewer may do.\n"
+  }
+
+  "{line} {more} more would be enough, but you may need none.\n"
 }
 
 fn undecided_line(undecided: [Levels]) -> Text {

@@ -58,13 +58,13 @@ test "the conclusion says when the answer may be outside the levels tried" {
 test "the owned line comes between the recommendation and what's undecided" {
   expect conclusion([insufficient, undecided, sufficient], 1, owned: 1).lines() == [
     "Recommended: 4 spares, the fewest shown to be sufficient.",
-    "Owned: 1 spare, insufficient. Buy 3 more.",
+    "Owned: 1 spare, insufficient. 3 more would be enough, but fewer may do.",
     "Undecided: 3. The trial budget ran out, and a larger --max-trials may help.",
   ]
 }
 
 test "the owned line counts from the recommended level, if there is one" {
-  rows = [insufficient, undecided, sufficient]
+  rows = [row(0, 3, 3_000, 99.678, 100), sufficient]
   expect owned_line(rows, 1, 0) == "Owned: 0 spares, insufficient. Buy 4 more.\n"
   expect owned_line(rows, 1, 4) == "Owned: 4 spares, sufficient.\n"
   expect owned_line(rows, 1, 5) == "Owned: 5 spares, sufficient. That's 1 more than recommended.\n"
@@ -72,15 +72,17 @@ test "the owned line counts from the recommended level, if there is one" {
 }
 
 test "an undecided stock isn't called insufficient for being below the recommended level" {
-  expect owned_line([undecided, sufficient], 1, 3) == "Owned: 3 spares, undecided. Buy 1 more.\n"
+  expect owned_line([undecided, sufficient], 1, 3)
+    == "Owned: 3 spares, undecided. 1 more would be enough, but you may need none.\n"
   expect owned_line([insufficient, undecided], 1, 3) == "Owned: 3 spares, undecided.\n"
 }
 
 test "a stock below the levels tried is insufficient only if the lowest of them is" {
   expect owned_line([row(2, 3, 3_000, 99.678, 100), sufficient], 1, 0)
     == "Owned: 0 spares, insufficient. Buy 4 more.\n"
-  expect owned_line([undecided, sufficient], 1, 0) == "Owned: 0 spares, undecided. Buy 4 more.\n"
-  expect owned_line([sufficient], 1, 0) == "Owned: 0 spares, undecided. Buy 4 more.\n"
+  line = "Owned: 0 spares, undecided. 4 more would be enough, but you may need none.\n"
+  expect owned_line([undecided, sufficient], 1, 0) == line
+  expect owned_line([sufficient], 1, 0) == line
 }
 
 test "a stock above the levels tried is sufficient only if the highest of them is" {
