@@ -9,6 +9,12 @@ const question = "--servers 2000 --failure-rate 4% --repair 3d..10d --period 1y 
 const warning = "spares: a close call could take a while here. A lower --max-trials ends sooner.\n"
 const start_warning = "spares: this assumes that no spare is away for repair as the period begins. For a site in service, pass --start running.\n"
 
+const hopeless = "spares: this budget can't show any level to be sufficient."
+
+fn budget_warning(needed: Int) -> Text {
+  "{hopeless} That takes a --max-trials of at least {needed}.\n"
+}
+
 // Adds the changes to the arguments, and leaves out the options that they replace.
 fn amend(arguments: Str, changes: Str) -> Text {
   kept = arguments.words().list().chunks(2).filter(option => not changes.words().has(option[0]))
@@ -303,6 +309,33 @@ test "it warns once either the trials or their failures could pass a billion" wi
     result = run_command("{fleet} --target 50% --spares 1000 --max-trials {2 * (10).pow(trials)}")
     expect result.exit_code == 0
     expect result.stderr.contains("could take a while") == (max(trials, trials + failures) >= 9)
+  })
+}
+
+test "a budget that can't show any level to be sufficient says what would" with scenarios {
+  with_tool(() => {
+    result = run_command("{question} --seed 42 --max-trials 753")
+    expect result.exit_code == 1 and result.stderr == budget_warning(754)
+    expect result.stdout.contains("10..11          0     0.00%   0.00%    1.01%  undecided\n")
+
+    enough = run_command("{question} --seed 42 --max-trials 754")
+    expect enough.exit_code == 0 and enough.stderr == ""
+  })
+}
+
+test "a slow run isn't told to lower a budget that's too small already" with scenarios {
+  slow = "spares: a close call could take a while here.\n"
+  (target, advice) = each(
+    ("0.0001%", budget_warning(6_532_090)),
+    (
+      "0.000000001% --confidence 99.9%",
+      "{hopeless} That takes more trials than --max-trials allows.\n",
+    ),
+  )
+
+  with_tool(() => {
+    result = run_command(amend(question, "--servers 100000 --spares 0 --target {target}"))
+    expect result.exit_code == 1 and result.stderr == slow + advice
   })
 }
 
