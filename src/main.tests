@@ -213,6 +213,30 @@ test "the verdicts, the conclusion and the exit code agree" (asked: Variation) w
   })
 }
 
+// A fleet that never fails has no shortages, so it shows the best that a budget can do.
+fn Variation.could_recommend(self, budget: Int) -> Bool {
+  goal = "--failure-rate 0% --target {@target}% --confidence {@confidence}%"
+  run_command(amend("{question} {@sampling()}", "{goal} --max-trials {budget}")).exit_code == 0
+}
+
+test "it warns just when a budget is hopeless, and names one that isn't" (asked: Variation)
+    with scenarios {
+  with_tool(() => {
+    goal = "--target {asked.target}% --confidence {asked.confidence}%"
+    result = run_command("{amend(question, goal)} {asked.sampling()}")
+    if asked.could_recommend(asked.budget) {
+      expect result.stderr == ""
+      return
+    }
+
+    expect result.exit_code == 1 and not result.stdout.contains("Recommended")
+    expect result.stderr.starts_with(hopeless)
+    needed = result.stderr.cut_last(' ').1?.trim_suffix(".\n").to_int() else panic("no budget")
+    expect result.stderr == budget_warning(needed) and needed > asked.budget
+    expect asked.could_recommend(needed) and not asked.could_recommend(needed - 1)
+  })
+}
+
 table TimeUnit | suffix: Str | hours: F64 {
   hour         | "h"         | 1.0
   day          | "d"         | 24.0
