@@ -13,6 +13,7 @@ None.
 7. I'm told to "Buy" only when every smaller purchase was shown to be insufficient. Any number that I'm told to buy, or that would be enough, adds up with my stock to the recommended level.
 8. `--own` only adds its line to the report. For a seed and inputs, the rest of the report and the exit code are the same with it as without it.
 9. No value that I give is silently replaced by another.
+10. A run that warns that no level can be shown sufficient never recommends one.
 
 ## Other rules
 - A machine from an earlier failure that comes back at the very moment of a failure can serve as a spare for it. None of a batch's own machines can, even with a repair of `0d`.

@@ -74,6 +74,17 @@ With `--own 8` the line is `Owned: 8 spares, sufficient.`, and with `--own 11` i
 
 - **N needn't be among the levels tried,** and doesn't add to them. More spares never run short more often, so a stock above them is sufficient if the highest is, and one below them is insufficient if the lowest is. Otherwise it's undecided, and you can widen `--spares` to try it.
 
+## A budget that's too small
+Even a level that never runs short takes many trials to be shown sufficient, and more for a smaller target. If no shortages in the whole budget would still leave it undecided, this goes to standard error before sampling:
+
+    $ tmp/main --servers 100000 --failure-rate 4% --repair 3d..10d --period 1y --target 0.001% --seed 42
+    spares: a close call could take a while here.
+    spares: this budget can't show any level to be sufficient. That takes a --max-trials of at least 1131953.
+
+The number is the smallest budget above yours at which no shortages would be sufficient, with your other options as they are. A level that does run short takes more. If even a trillion is too few, it says "That takes more trials than --max-trials allows." Any warning of a slow run comes first, without its usual advice to lower the budget.
+
+The run goes on, since it can still show levels to be insufficient. It recommends none, and so exits with 1.
+
 ## Which start to choose
 - **`--start running` if the site is already in service.** Each period begins at a random moment of a site that has run for a very long time, so some machines are away, partway through their repairs. A stock level counts every spare that you own, on the shelf or away. Starting with an empty shelf isn't a shortage until a failure finds it empty.
 - **`--start full` if nothing is in repair as the period begins,** as at a new site. For a site in service, it makes the risk look too low.
@@ -145,6 +156,7 @@ The proofs hold for every input, on runs that finish. They cover counting the sh
 | The "Owned" line gives your stock the verdict of its own range. If that level was tried, it's the level's range. Above the levels tried, it's from 0 to the top of the highest level's range. Below them, it's from the bottom of the lowest level's to 100%. | |
 | You're told to "Buy" just when you own fewer than are recommended, and the level just below that one is insufficient. So every smaller purchase leaves you at or below a level that was shown to be insufficient. If you own fewer in any other case, you're told how many would be enough, and that fewer may do if your stock is insufficient, or else that you may need none. Either number adds up with your stock to the recommended level. | The count in "more than recommended", and that the line otherwise ends at the verdict. |
 | Given the same question and the same trials, `--own` adds its line just after the recommendation, and changes nothing else in the report. | That passing `--own` leaves the question and its trials the same. |
+| For a budget that's too small, the one worked out in its place is larger. No shortages would be sufficient with it, and wouldn't be with one trial fewer. If none is found, a trillion is too few. | That it's the smallest such budget, that the warning comes just when it should and names it, and that a run that warns never recommends a level. |
 | The command exits with 3 just when a write of the report or the help fails. Otherwise, once it has run the trials, it prints their report, and exits with 0 if a level is sufficient, and with 1 if none is. A closed pipe is the exception, since it ends the program at once. | |
 
 Checked by the compiler: the simulation and the report can't read a clock, a file or any randomness but the seed.
@@ -158,4 +170,5 @@ How the rest is tested:
 - **Batches** are compared with known chances for each start, and with a simulation that gives each kind its own clock. For a running start, that one is run for a long time first, and the machines still away from past batches are also compared with their exact mean and their exact chance of being none. The highest default level is simulated, to see that it's well clear of the target.
 - **The printed report** is read back for generated questions and generated rows. Its verdicts are checked against its own ranges, and its last lines and the exit code against those verdicts. The fleet in its heading is checked against the options.
 - **`--own`** is run on generated questions, with stocks below, among and above the levels tried. Its line is compared with one worked out from the printed table, and the rest of the output and the exit code with a run without it. The warning about the start has to come just when no start was chosen, and test/run.sh checks that it comes last.
+- **The warning about a budget** is compared, on generated questions, with what the program says of a fleet that never fails, at that budget and at the one named. The one named is also compared with a search of every budget in turn, and with 60-digit arithmetic.
 - **A seed gives the same report** on one core as on several, by test/cores.sh. On a machine with one core, that script says that it was skipped. Without `--batch`, one seed's results are also compared with earlier ones, for each kind of repair: from before there was a `--start` for a full shelf, and from before there was a `--batch` for a running site. That such a run is about as fast as before was only measured by hand.

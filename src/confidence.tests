@@ -48,3 +48,13 @@ test "rounding doesn't move the ends of the largest sample" {
   expect Sample { shortages: 10_000_000_000, trials: most_trials }.bounds(1e-6)
     == Bounds { low: 0.999947680, high: 1.000052322 }
 }
+
+// The warning that a budget can't show any level to be sufficient relies on this.
+test "no sample has a lower top than one with no shortages in as many trials or more" (
+  sample: Sample,
+  other: Trials,
+) {
+  error = each(0.25, 1e-4, 1e-30)
+  trials = max(sample.trials, each(other, min(sample.trials + 1, most_trials)))
+  expect Sample { shortages: 0, trials }.bounds(error).high <= sample.bounds(error).high
+}

@@ -108,11 +108,24 @@ fn plan_study(options: Options) -> Study {
   }
 }
 
-// Nothing else is printed until sampling ends, so a long run could be mistaken for a hang.
-fn warn_if_slow(study: Study) {
+// Nothing else is printed until sampling ends, so a long run could be mistaken for a hang, and a
+// hopeless one would be waited for.
+fn warn_about_budget(study: Study) {
+  is_hopeless = not study.could_recommend_with(study.budget)
+
   // Each period also draws the failure that falls past its end.
   if F64(study.budget) * (study.fleet.failures_to_simulate() + 1.0) > slow_run_failures {
-    Log.line("spares: a close call could take a while here. A lower --max-trials ends sooner.")
+    advice: LogLine = if is_hopeless { "" } else { " A lower --max-trials ends sooner." }
+    Log.line("spares: a close call could take a while here.{advice}")
+  }
+
+  if is_hopeless {
+    remedy: LogLine = match study.budget_needed() {
+      some(needed) => "a --max-trials of at least {needed}"
+      none => "more trials than --max-trials allows"
+    }
+
+    Log.line("spares: this budget can't show any level to be sufficient. That takes {remedy}.")
   }
 }
 
@@ -168,7 +181,7 @@ fn main() -> u8 {
     return if e.reason is :help { print_help(e.help) } else { cli.report(e) }
   }
 
-  warn_if_slow(study)
+  warn_about_budget(study)
   outcome = study.run()
   exit_code = print_report(study, outcome, owned)
 

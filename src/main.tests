@@ -431,7 +431,7 @@ test "a range's ends may be the same time in different units" with scenarios {
   with_tool(() => {
     arguments = "{question} --seed 1 --max-trials 100"
     result = run_command(amend(arguments, "--repair 0.1w..0.7d"))
-    expect result == CommandResult { exit_code: 1, stdout: expected }
+    expect result == CommandResult { exit_code: 1, stdout: expected, stderr: budget_warning(700) }
     expect result == run_command(amend(arguments, "--repair 0.7d..0.7d"))
     expect run_command(amend(arguments, "--repair 0.71d..0.1w")).exit_code == 2
   })
