@@ -745,8 +745,9 @@ test "a stock that's only enough from a full shelf comes with a warning" with sc
 test "it never says to buy while a smaller stock might do" (asked: Variation, owned: Owned)
     with scenarios {
   with_tool(() => {
-    arguments = amend(question, "--target {asked.target}% {asked.sampling()} --own {owned}")
-    report = run_command(arguments).stdout
+    // A drawn range of levels seldom has the answer inside it, and this one does.
+    changes = "--target {asked.target}% {each("", "--spares 0..12")} --own {owned}"
+    report = run_command(amend("{question} {asked.sampling()}", changes)).stdout
     if report.contains("Buy") {
       expect report.contains(", insufficient. Buy ")
       expect reader.levels_called(report, "undecided").is_empty()
