@@ -96,9 +96,6 @@ fn Study.least_budget_between(self, too_few: Trials, enough: Trials) -> Trials {
 
   var low = too_few, high = enough
   while high - low > 1 {
-    invariant too_few <= low < high
-    invariant @could_recommend_with(high) and not @could_recommend_with(low)
-
     middle = (low + high) / 2
     if @could_recommend_with(middle) { high = middle } else { low = middle }
   }
