@@ -566,6 +566,129 @@ test "past batches aren't a shortage until the period has a failure" with scenar
   })
 }
 
+const never_fails = "--servers 50 --failure-rate 0% --repair 36h --period 2w --seed 1"
+
+test "a fleet that never fails is sampled until no spares are shown to be enough" with scenarios {
+  expected = """
+    Servers     50, with a failure rate of 0% a year
+    Repairs     always 1.5 days
+    Period      14 days
+    Start       a full shelf, with nothing in repair
+    Target      at most 5% chance of a shortage
+    Confidence  99.9%, for all the ranges together
+    Seed        1
+    Trials      400, of a budget of 1,000,000
+
+    Spares  Shortages  Estimate    Low   High  Verdict
+         0          0     0.00%  0.00%  2.55%  sufficient
+
+    Recommended: 0 spares, the fewest shown to be sufficient.
+
+    """
+  with_tool(() => {
+    expect run_command("{never_fails} --target 5% --confidence 99.9%")
+      == CommandResult { stdout: expected }
+  })
+}
+
+test "a budget that ends at a check can be just enough" with scenarios {
+  expected = """
+    Servers     50, with a failure rate of 0% a year
+    Repairs     always 1.5 days
+    Period      14 days
+    Start       a full shelf, with nothing in repair
+    Target      at most 0.9% chance of a shortage
+    Confidence  95%, for all the ranges together
+    Seed        1
+    Trials      800, of a budget of 800
+
+    Spares  Shortages  Estimate     Low    High  Verdict
+      0..7          0    0.000%  0.000%  0.892%  sufficient
+
+    Recommended: 0 spares, the fewest shown to be sufficient.
+
+    """
+  with_tool(() => {
+    expect run_command("{never_fails} --target 0.9% --spares 0..7 --max-trials 800")
+      == CommandResult { stdout: expected }
+  })
+}
+
+test "one more trial adds a check, which can make a budget too small" with scenarios {
+  expected = """
+    Servers     50, with a failure rate of 0% a year
+    Repairs     always 1.5 days
+    Period      14 days
+    Start       a full shelf, with nothing in repair
+    Target      at most 0.9% chance of a shortage
+    Confidence  95%, for all the ranges together
+    Seed        1
+    Trials      801, of a budget of 801
+
+    Spares  Shortages  Estimate     Low    High  Verdict
+      0..7          0    0.000%  0.000%  0.919%  undecided
+
+    No recommendation: no level was shown to be sufficient.
+    Undecided: 0..7. The trial budget ran out, and a larger --max-trials may help.
+
+    """
+  with_tool(() => {
+    expect run_command("{never_fails} --target 0.9% --spares 0..7 --max-trials 801")
+      == CommandResult { exit_code: 1, stdout: expected, stderr: budget_warning(818) }
+  })
+}
+
+test "a run that no budget could help still shows a level to be insufficient" with scenarios {
+  expected = """
+    Servers     365, with a failure rate of 100% a year
+    Repairs     always 1 day
+    Period      365 days
+    Start       a full shelf, with nothing in repair
+    Target      at most 0.000000001% chance of a shortage
+    Confidence  99.9%, for all the ranges together
+    Seed        1
+    Trials      100, of a budget of 1,000,000
+
+    Spares  Shortages        Estimate            Low            High  Verdict
+         0        100  100.000000000%  90.195601261%  100.000000000%  insufficient
+
+    No recommendation: every level tried is insufficient. Try higher ones with --spares.
+    Owned: 5 spares, undecided.
+
+    """
+  stderr = "{hopeless} That takes more trials than --max-trials allows.\n"
+  with_tool(() => {
+    strict = amend(daily, "--target 0.000000001% --confidence 99.9%")
+    expect run_command("{strict} --repair 1d --period 1y --spares 0 --start full --own 5")
+      == CommandResult { exit_code: 1, stdout: expected, stderr }
+  })
+}
+
+test "with instant repairs, a running site needs just one of the spares it owns" with scenarios {
+  expected = """
+    Servers     365, with a failure rate of 100% a year
+    Repairs     always 0 days
+    Period      365 days
+    Start       already running, with some of the spares away for repair
+    Target      at most 10% chance of a shortage
+    Confidence  95%, for all the ranges together
+    Seed        1
+    Trials      100, of a budget of 1,000,000
+
+    Spares  Shortages  Estimate     Low     High  Verdict
+         0        100   100.00%  92.76%  100.00%  insufficient
+      1..2          0     0.00%   0.00%    7.24%  sufficient
+
+    Recommended: 1 spare, the fewest shown to be sufficient.
+    Owned: 2,000 spares, sufficient. That's 1,999 more than recommended.
+
+    """
+  with_tool(() => {
+    expect run_command("{daily} --repair 0d --period 1y --spares 0..2 --start running --own 2000")
+      == CommandResult { stdout: expected }
+  })
+}
+
 test "a batch may be as large as the fleet, and no larger" with scenarios {
   small = amend(question, "--servers 30 --max-trials 1")
   with_tool(() => {
@@ -574,6 +697,16 @@ test "a batch may be as large as the fleet, and no larger" with scenarios {
       exit_code: 2,
       stderr: "spares: --batch: SIZE can't be more than --servers (see --help)\n",
     }
+  })
+}
+
+test "a batch that's too large is refused before a period that's too long" with scenarios {
+  with_tool(() => {
+    expect run_command(amend(question, "--servers 30 --repair 7d --batch 31/1y --period 1e300y"))
+      == CommandResult {
+        exit_code: 2,
+        stderr: "spares: --batch: SIZE can't be more than --servers (see --help)\n",
+      }
   })
 }
 
@@ -777,19 +910,20 @@ test "help goes to standard output, and exits with 0" with scenarios {
   })
 }
 
-table Mistake     | arguments: Str       | message: Str {
-  no_servers      | "--servers 0"        | "--servers: has to be at least 1"
-  negative_rate   | "--failure-rate -1%" | "--failure-rate: can't be negative"
-  no_period       | "--period 0d"        | "--period: has to be longer than 0"
-  no_risk         | "--target 0%"        | "--target: has to be above 0% and below 100%"
-  certainty       | "--confidence 100%"  | "--confidence: has to be above 0% and below 100%"
-  no_trials       | "--max-trials 0"     | "--max-trials: has to be from 1 to a trillion"
-  endless_period  | "--period 1e300y"    | "over a trillion failures in one period are too many to simulate"
-  unknown_start   | "--start warm"       | "--start has to be one of full, running"
-  lost_repair     | "--repair 2e-14d"    | "a repair under a trillionth of the period is too short to simulate"
-  bare_target     | "--target 0.5"       | "--target has to be a percentage with at most 9 decimal places, such as 2.5%"
-  backward_levels | "--spares 4..2"      | "--spares has to be a number of spares (8) or a range from low to high (5..12)"
-  range_owned     | "--own 5..8"         | "--own has to be a whole number of spares, such as 0 or 8"
+table Mistake     | arguments: Str                      | message: Str {
+  no_servers      | "--servers 0"                       | "--servers: has to be at least 1"
+  negative_rate   | "--failure-rate -1%"                | "--failure-rate: can't be negative"
+  no_period       | "--period 0d"                       | "--period: has to be longer than 0"
+  no_risk         | "--target 0%"                       | "--target: has to be above 0% and below 100%"
+  certainty       | "--confidence 100%"                 | "--confidence: has to be above 0% and below 100%"
+  no_trials       | "--max-trials 0"                    | "--max-trials: has to be from 1 to a trillion"
+  endless_period  | "--period 1e300y"                   | "over a trillion failures in one period are too many to simulate"
+  unknown_start   | "--start warm"                      | "--start has to be one of full, running"
+  lost_repair     | "--repair 2e-14d"                   | "a repair under a trillionth of the period is too short to simulate"
+  lost_in_batch   | "--repair 7d --batch 20/10y/2e-14d" | "--batch: a repair under a trillionth of the period is too short to simulate"
+  bare_target     | "--target 0.5"                      | "--target has to be a percentage with at most 9 decimal places, such as 2.5%"
+  backward_levels | "--spares 4..2"                     | "--spares has to be a number of spares (8) or a range from low to high (5..12)"
+  range_owned     | "--own 5..8"                        | "--own has to be a whole number of spares, such as 0 or 8"
 }
 
 test "a wrong option is refused with its reason" with scenarios {
