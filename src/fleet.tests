@@ -1,4 +1,6 @@
 import random
+import ./draws { unit_exponential }
+import ./repair { Repair, Window }
 
 // This has 4 failures in a period, on average.
 fn small_fleet(repair: Repair) -> Fleet {
@@ -53,16 +55,6 @@ test "with exponential repairs, the chance is that of the Markov chain" {
   }
 
   expect_chance(small_fleet(:exponential(20.0)), stock, 1.0 - chances.sum())
-}
-
-test "uniform repairs are spread evenly over their window" {
-  repair = Repair.uniform(Window { shortest: 3.0, longest: 7.0 })
-  var rng = random.new(1)
-  draws = List.filled_by(20_000, _ => repair.draw(edit rng))
-  expect draws.all(days => 3.0 <= days <= 7.0)
-  for day in 3..7 {
-    expect 4_750 < draws.count(days => days.floor() == F64(day)) < 5_250
-  }
 }
 
 test "with uniform repairs, one spare is enough if each repair ends before the next failure" {
@@ -236,14 +228,6 @@ test "the machines that are still away on a later day are Poisson, with the exac
   }
 }
 
-test "what's left of a repair is within its window, at any scale" (window: Window, seed: u64) {
-  repair = Repair.uniform(window)
-  var rng = random.new(seed)
-  if repair.mean() > 0.0 {
-    expect 0.0 <= repair.draw_remainder(edit rng) <= window.longest
-  }
-}
-
 fn batch_of(smallest: Int, largest: Int, every: F64, repair: Repair? = none) -> Batch {
   Batch { smallest, largest, every, repair }
 }
@@ -381,14 +365,5 @@ test "the machines of past batches that are away on a later day have the exact c
     truth = (-batches_away).exp()
     share = F64(counts.count(each => each == 0)) / 20_000.0
     expect (share - truth).abs() <= 4.0 * (truth * (1.0 - truth) / 20_000.0).sqrt()
-  }
-}
-
-test "a past batch has a chance and days to go, at any scale" (repair: Repair, seed: u64) {
-  var rng = random.new(seed)
-  if repair.mean() > 0.0 {
-    progress = repair.draw_progress(edit rng)
-    expect 0.0 <= progress.still_away <= 1.0
-    expect progress.left.draw(edit rng) >= 0.0
   }
 }

@@ -2,7 +2,8 @@
 // are never optional, since a bare 0.5 could mean 0.5% or 50%.
 import big
 import ./chance { Percent }
-import ./fleet { Batch, Days, Repair, Servers, Window }
+import ./fleet { Batch, Servers }
+import ./repair { Days, Repair, Window }
 import ./tally { Levels }
 
 // Such as 2.5%.

@@ -1,3 +1,5 @@
+import ./repair { Window }
+
 test "a percentage needs its sign, and is never rounded" {
   expect Percentage.read("2.5%") == Percentage { value: 2.5 }
   expect Percentage.read("150%") == Percentage { value: 150 }

@@ -2,8 +2,9 @@
 import unicode
 import ./chance { Bounds, Chance, Percent }
 import ./findings { Row }
-import ./fleet { Batch, Repair, Start }
+import ./fleet { Batch, Start }
 import ./notation { Percentage }
+import ./repair { Repair }
 import ./study { Outcome, Study }
 import ./tally { Levels }
 

@@ -1,6 +1,7 @@
 import ./confidence { Sample }
-import ./fleet { Fleet, Window }
+import ./fleet { Fleet }
 import ./reader
+import ./repair { Window }
 import ./study { Target }
 
 fn row(lowest: Size, highest: Size, shortages: Int, low: Chance, high: Chance) -> Row {

@@ -1,5 +1,6 @@
 import ./chance { Percent }
-import ./fleet { Batch, Start, Window }
+import ./fleet { Batch, Start }
+import ./repair { Repair, Window }
 
 // No repair ends within the period, so the spares needed are the failures, whose mean is 2.
 const poisson_study = Study {
