@@ -11,12 +11,6 @@ import ./shelf { Failure, Shelf, runs_short }
 
 pub const days_in_year = 365
 
-// With many more failures than this in a period, the gaps between them would be lost to rounding.
-pub const most_failures = 1e12
-
-// In a period that's many more repairs long than this, the repairs would be lost to rounding.
-const most_repair_lengths = 1e12
-
 pub type Servers = Int where it >= 1, "has to be at least 1"
 
 // The mean number of failures in a year for one running server.
@@ -73,82 +67,6 @@ pub fn Fleet.expected_away(self) -> F64 {
 
 // A machine that's away at the start is as much work as one of the period's own failures.
 pub fn Fleet.failures_to_simulate(self) -> F64 { @machines_per_period() + @expected_away() }
-
-pub fn Fleet.is_too_short(self, repair: Repair) -> Bool {
-  0.0 < repair.mean() < @period / most_repair_lengths
-}
-
-// Whether each mean repair, and the mean gap between failures, all survive being added to the day.
-pub spec fn Fleet.keeps_time(self) -> Bool {
-  rate = @failures_per_day()
-  @clock_keeps(@repair.mean())
-    and (every batch in @batches { @clock_keeps(@repair_of(batch).mean()) })
-    and if is_ordinary(rate) { @clock_keeps(1.0 / rate) }
-}
-
-// Whether adding this length to any day of the period moves it on by that, to within a thousandth.
-spec fn Fleet.clock_keeps(self, length: F64) -> Bool {
-  every day: F64 {
-    if is_ordinary(@period) and is_ordinary(length) and 0.0 <= day <= @period {
-      ((day + length) - day - length).abs() <= length / 1_000.0
-    }
-  }
-}
-
-// The prover can't follow rounding near the ends of a float's range.
-spec fn is_ordinary(number: F64) -> Bool { 1e-25 <= number <= 1e25 }
-
-pub proof fn limits_keep_time(fleet: Fleet) {
-  require not (fleet.machines_per_period() > most_failures)
-  require not fleet.is_too_short(fleet.repair)
-  require every batch in fleet.batches { not fleet.is_too_short(fleet.repair_of(batch)) }
-  claim fleet.keeps_time()
-
-  repair_keeps_time(fleet, fleet.repair)
-  prove every batch in fleet.batches { fleet.clock_keeps(fleet.repair_of(batch).mean()) } by {
-    repair_keeps_time(fleet, fleet.repair_of(batch))
-  }
-
-  batches_have_machines(fleet.batches)
-  prove not (fleet.failures_per_day() * fleet.period > most_failures)
-  gap_keeps_time(fleet, fleet.failures_per_day())
-}
-
-proof fn repair_keeps_time(fleet: Fleet, repair: Repair) {
-  require not fleet.is_too_short(repair)
-  claim fleet.clock_keeps(repair.mean())
-}
-
-proof fn gap_keeps_time(fleet: Fleet, rate: F64) {
-  require not (rate * fleet.period > most_failures)
-  claim if is_ordinary(rate) { fleet.clock_keeps(1.0 / rate) }
-}
-
-// So a limit on the machines that fail is also one on the failures.
-proof fn batches_have_machines(batches: [Batch]) {
-  claim 0.0
-    <= batches.sum(batch => batch.per_day())
-    <= batches.sum(batch => batch.machines_per_day())
-
-  if batches.last() is some(last) {
-    rest = batches[..batches.size - 1]
-    batches_have_machines(rest)
-    prove 0.0 <= last.per_day() <= last.machines_per_day()
-    adding_keeps_order(
-      rest.sum(batch => batch.per_day()),
-      rest.sum(batch => batch.machines_per_day()),
-      last.per_day(),
-      last.machines_per_day(),
-    )
-  }
-}
-
-proof fn adding_keeps_order(low: F64, high: F64, less: F64, more: F64) {
-  require 0.0 <= low <= high and 0.0 <= less <= more
-  claim 0.0 <= low + less <= high + more
-
-  prove low + less <= high + less
-}
 
 // Draws the return day of each machine that's in repair as the period begins.
 fn Fleet.draw_away(self, edit rng: Rng) -> List<F64> {

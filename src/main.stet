@@ -3,7 +3,8 @@ import cli
 import io
 import ./confidence { Trials }
 import ./findings
-import ./fleet { Fleet, Servers, Start, limits_keep_time, most_failures }
+import ./fleet { Fleet, Servers, Start }
+import ./limits { is_too_short, limits_keep_time, most_failures }
 import ./notation { BatchKind, Candidates, Percentage, RepairTimes, Span, Stock }
 import ./report
 import ./study { Outcome, Study, default_levels }
@@ -86,11 +87,11 @@ fn plan_study(options: Options) -> Study {
     )
   }
 
-  if fleet.is_too_short(fleet.repair) {
+  if is_too_short(fleet.repair, fleet.period) {
     fail cli.invalid("spares", "a repair under a trillionth of the period is too short to simulate")
   }
 
-  if fleet.batches.any(batch => fleet.is_too_short(fleet.repair_of(batch))) {
+  if fleet.batches.any(batch => is_too_short(fleet.repair_of(batch), fleet.period)) {
     fail cli.invalid(
       "spares",
       "--batch: a repair under a trillionth of the period is too short to simulate",
@@ -162,7 +163,7 @@ fn main() -> u8 {
   claim (result == 3) == (io.with_stdout failed _)
 
   // It never simulates a fleet whose repairs, or gaps between failures, would be lost to rounding.
-  claim before Study.run(study) { study.fleet.keeps_time() }
+  claim before Study.run(study) { limits.keeps_time(study.fleet) }
 
   // Unless output was lost, it prints the report of the study that it ran, for the spares owned,
   // and exits with 0 just when that study has a sufficient level.

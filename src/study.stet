@@ -2,7 +2,8 @@
 import ./chance { Chance }
 import ./confidence { Sample, Trials, most_trials }
 import ./findings { Row }
-import ./fleet { Fleet, most_failures }
+import ./fleet { Fleet }
+import ./limits { most_failures }
 import ./repair { Repair }
 import ./schedule { Confidence }
 import ./tally { Levels, Tally, short_periods }
