@@ -8,7 +8,7 @@ fn small_fleet(repair: Repair) -> Fleet {
 }
 
 // Checks 20,000 periods against the true chance, to within four standard errors.
-fn expect_chance(fleet: Fleet, stock: Int, truth: F64) {
+fn expect_shortage_chance(fleet: Fleet, stock: Int, truth: F64) {
   var rng = random.new(1), shortages = 0
   for _ in 0..20_000 {
     if fleet.spares_needed(edit rng) > stock { shortages += 1 }
@@ -25,7 +25,7 @@ fn poisson(mean: F64, count: Int) -> F64 {
 test "if no repair ends in time, the shortage chance is a Poisson tail" {
   stock = each(0, 2, 4, 8)
   covered = List.filled_by(stock + 1, count => poisson(4.0, count)).sum()
-  expect_chance(small_fleet(:fixed(100.0)), stock, 1.0 - covered)
+  expect_shortage_chance(small_fleet(:fixed(100.0)), stock, 1.0 - covered)
 }
 
 test "with fixed repairs, one spare is enough if no two failures are closer than a repair" {
@@ -33,7 +33,7 @@ test "with fixed repairs, one spare is enough if no two failures are closer than
     poisson(4.0, count) * (1.0 - F64(count - 1) * 10.0 / 100.0).powi(count)
   })
 
-  expect_chance(small_fleet(:fixed(10.0)), 1, 1.0 - spaced_out.sum())
+  expect_shortage_chance(small_fleet(:fixed(10.0)), 1, 1.0 - spaced_out.sum())
 }
 
 test "with exponential repairs, the chance is that of the Markov chain" {
@@ -54,7 +54,7 @@ test "with exponential repairs, the chance is that of the Markov chain" {
     chances = next
   }
 
-  expect_chance(small_fleet(:exponential(20.0)), stock, 1.0 - chances.sum())
+  expect_shortage_chance(small_fleet(:exponential(20.0)), stock, 1.0 - chances.sum())
 }
 
 test "with uniform repairs, one spare is enough if each repair ends before the next failure" {
@@ -69,7 +69,7 @@ test "with uniform repairs, one spare is enough if each repair ends before the n
     moments = moments_of_sum(moments, low: -longest / 100.0, high: -shortest / 100.0)
   }
 
-  expect_chance(small_fleet(:uniform(Window { shortest, longest })), 1, 1.0 - spaced_out)
+  expect_shortage_chance(small_fleet(:uniform(Window { shortest, longest })), 1, 1.0 - spaced_out)
 }
 
 // Given the mean of each power of x, returns those of x + u, where u is uniform from low to high.
@@ -161,12 +161,14 @@ test "the longest repairs are like any that outlast the period" (seed: u64) {
   expect 200 < Fleet { ..small_fleet(repair), servers: 7_300 }.spares_needed(edit rng) < 600
 }
 
-test "at a running site, the chances are those that the ticket gives" {
+// The known chances, here and below, are those of a shortage in one period with that many spares.
+// The project's owner supplied them, so they don't come from this program.
+test "at a running site, each stock runs short as often as its known chance" {
   set_time_limit(120s)
-  (stock, truth) = each((40, 0.8763), (50, 0.2918), (61, 0.0122), (62, 0.0083))
+  (stock, shortage_chance) = each((40, 0.8763), (50, 0.2918), (61, 0.0122), (62, 0.0083))
   repair = Repair.exponential(30.0)
   fleet = Fleet { servers: 10_000, failure_rate: 0.05, repair, period: 30.0, start: :running }
-  expect_chance(fleet, stock, truth)
+  expect_shortage_chance(fleet, stock, shortage_chance)
 }
 
 // Each has a mean of 50 days, so that 2 of a small fleet's machines are away on average.
@@ -232,7 +234,7 @@ fn batch_of(smallest: Int, largest: Int, every: F64, repair: Repair? = none) -> 
   Batch { smallest, largest, every, repair }
 }
 
-// The ticket's --batch 5..15/90d.
+// As well as its single failures, it loses 5 to 15 servers at once every 90 days on average.
 const batch_fleet = Fleet {
   servers: 1_000,
   failure_rate: 0.05,
@@ -241,9 +243,9 @@ const batch_fleet = Fleet {
   batches: [batch_of(5, 15, 90.0)],
 }
 
-test "with batches and a full shelf, the chances are those that the ticket gives" {
-  (stock, truth) = each((10, 0.1974), (20, 0.0214), (30, 0.0016))
-  expect_chance(batch_fleet, stock, truth)
+test "with batches and a full shelf, each stock runs short as often as its known chance" {
+  (stock, shortage_chance) = each((10, 0.1974), (20, 0.0214), (30, 0.0016))
+  expect_shortage_chance(batch_fleet, stock, shortage_chance)
 }
 
 test "with instant repairs, a stock runs short just when a larger batch comes" {
@@ -251,7 +253,7 @@ test "with instant repairs, a stock runs short just when a larger batch comes" {
   (stock, larger) = each((0, 3.5), (1, 3.5), (2, 2.5), (3, 1.5), (4, 0.5), (5, 0.5), (6, 0.0))
   batches = [batch_of(2, 4, 100.0 / 3.0), batch_of(6, 6, 200.0)]
   fleet = Fleet { ..small_fleet(:fixed(0.0)), failure_rate: 0.0, batches }
-  expect_chance(fleet, stock, 1.0 - (-larger).exp())
+  expect_shortage_chance(fleet, stock, 1.0 - (-larger).exp())
 }
 
 test "each machine of a batch draws its own repair, of the batch's kind or else the fleet's" {
@@ -264,9 +266,9 @@ test "each machine of a batch draws its own repair, of the batch's kind or else 
   expect Set.of(return_days.map(back => back.bits())).size == 50
 }
 
-// Simulates a site that has a full shelf on the day `since`, straight from the ticket's words.
-// Single failures and each kind of batch have a clock of their own. Returns the most machines away
-// just after one of the period's failures.
+// Simulates a site that has a full shelf on the day `since`, by another method. Single failures and
+// each kind of batch have a clock of their own. Returns the most machines away just after one of
+// the period's failures.
 fn needed_since(since: F64, fleet: Fleet, edit rng: Rng) -> Int {
   var kinds = copy fleet.batches, failures = List<(F64, Batch)>()
   if fleet.failure_rate > 0.0 {
@@ -314,16 +316,16 @@ test "several kinds of batch agree with a simulation that gives each its own clo
   expect_same_chances(simulated, modeled)
 }
 
-test "with batches at a running site, the chances are those that the ticket gives" {
-  (stock, truth) = each((10, 0.4133), (20, 0.0877), (30, 0.0095))
-  expect_chance(Fleet { ..batch_fleet, start: :running }, stock, truth)
+test "with batches at a running site, each stock runs short as often as its known chance" {
+  (stock, shortage_chance) = each((10, 0.4133), (20, 0.0877), (30, 0.0095))
+  expect_shortage_chance(Fleet { ..batch_fleet, start: :running }, stock, shortage_chance)
 }
 
-test "with only batches at a running site, the chances are those that the ticket gives" {
-  (stock, truth) = each((15, 0.176), (20, 0.130), (30, 0.059))
+test "with only batches at a running site, each stock runs short as often as its known chance" {
+  (stock, shortage_chance) = each((15, 0.176), (20, 0.130), (30, 0.059))
   batches = [batch_of(10, 10, 20.0, :uniform(Window { shortest: 10.0, longest: 50.0 }))]
   fleet = Fleet { ..batch_fleet, failure_rate: 0.0, period: 5.0, start: :running, batches }
-  expect_chance(fleet, stock, truth)
+  expect_shortage_chance(fleet, stock, shortage_chance)
 }
 
 test "with batches, a running start agrees with a site that has really been run for a long time" {

@@ -5,9 +5,8 @@ fn Failure.listed(self) -> List<F64> {
   }
 }
 
-// The ticket's words, for one stock level: a period is short when a failure finds fewer spares on
-// the shelf than the machines that it takes down, and every machine comes back when its repair
-// ends.
+// A plain model of one stock level. A period is short when a failure finds fewer spares on the
+// shelf than the machines that it takes down, and every machine comes back when its repair ends.
 fn has_shortage(stock: Int, away_at_start: [F64], failures: [Failure]) -> Bool {
   var away = copy away_at_start
   for failure in failures {
