@@ -1,25 +1,18 @@
 import random
 import ./draws { unit_exponential }
 import ./repair { Repair, Window }
+import ./statistics { expect_share, poisson }
 
 // This has 4 failures in a period, on average.
 fn small_fleet(repair: Repair) -> Fleet {
   Fleet { servers: 73, failure_rate: 0.2, repair, period: 100.0 }
 }
 
-// Checks 20,000 periods against the true chance, to within four standard errors.
-fn expect_shortage_chance(fleet: Fleet, stock: Int, truth: F64) {
-  var rng = random.new(1), shortages = 0
-  for _ in 0..20_000 {
-    if fleet.spares_needed(edit rng) > stock { shortages += 1 }
-  }
-
-  standard_error = (truth * (1.0 - truth) / 20_000.0).sqrt()
-  expect (F64(shortages) / 20_000.0 - truth).abs() <= 4.0 * standard_error
-}
-
-fn poisson(mean: F64, count: Int) -> F64 {
-  (-mean).exp() * mean.powi(count) / F64(count + 1).gamma()
+// Checks the share of 20,000 periods in which this stock runs short.
+fn expect_shortage_chance(fleet: Fleet, stock: Int, chance: F64) {
+  var rng = random.new(1)
+  needed = List.filled_by(20_000, _ => fleet.spares_needed(edit rng))
+  expect_share(needed.count(spares => spares > stock), needed.size, chance)
 }
 
 test "if no repair ends in time, the shortage chance is a Poisson tail" {
@@ -223,9 +216,7 @@ test "the machines that are still away on a later day are Poisson, with the exac
     mean = List.filled_by(1_000, age => 0.04 * outlasts(fleet.repair, F64(age) + 0.5 + day)).sum()
     counts = starts.map(away => away.count(back => back > day))
     for count in 0..4 {
-      truth = poisson(mean, count)
-      share = F64(counts.count(each => each == count)) / 20_000.0
-      expect (share - truth).abs() <= 4.0 * (truth * (1.0 - truth) / 20_000.0).sqrt()
+      expect_share(counts.count(each => each == count), counts.size, poisson(mean, count))
     }
   }
 }
@@ -363,9 +354,6 @@ test "the machines of past batches that are away on a later day have the exact c
 
     counts = starts.map(away => away.count(back => back > day))
     expect (F64(counts.sum()) / 20_000.0 - mean).abs() <= 4.0 * (variance / 20_000.0).sqrt()
-
-    truth = (-batches_away).exp()
-    share = F64(counts.count(each => each == 0)) / 20_000.0
-    expect (share - truth).abs() <= 4.0 * (truth * (1.0 - truth) / 20_000.0).sqrt()
+    expect_share(counts.count(each => each == 0), counts.size, (-batches_away).exp())
   }
 }
