@@ -5,8 +5,9 @@
 // therefore answers for every stock level at once: it has a shortage just when the stock is less
 // than the most machines that were in repair just after one of its failures.
 import random { Rng }
-import ./draws { repeat_poisson, unit_exponential }
-import ./repair { Days, Progress, Repair }
+import ./draws { unit_exponential }
+import ./repair { Days, Repair }
+import ./running_start { draw_away }
 import ./shelf { Failure, Shelf, runs_short }
 
 pub const days_in_year = 365
@@ -68,45 +69,6 @@ pub fn Fleet.expected_away(self) -> F64 {
 // A machine that's away at the start is as much work as one of the period's own failures.
 pub fn Fleet.failures_to_simulate(self) -> F64 { @machines_per_period() + @expected_away() }
 
-// Draws the return day of each machine that's in repair as the period begins.
-fn Fleet.draw_away(self, edit rng: Rng) -> List<F64> {
-  // A full start takes nothing from the stream, or old seeds would give new reports.
-  claim if @start == :full { result.is_empty() and identical(rng, old rng) }
-
-  var return_days = List<F64>()
-  if @start == :full { return return_days }
-
-  // The number from single failures is Poisson, and their repairs are independent of each other.
-  repeat_poisson(@singles_per_day() * @repair.mean(), edit rng, (edit each) => {
-    return_days.push(@repair.draw_remainder(edit each))
-  })
-
-  for batch in @batches {
-    batch.add_away(@repair_of(batch), edit return_days, edit rng)
-  }
-
-  return_days
-}
-
-// Adds the return days of the machines that are still away from all past batches of this kind.
-//
-// There's no end to the past batches, so this draws only those that have a machine away. Think of a
-// batch as `largest` numbered places, which its machines fill from the first. It draws the places
-// that would be away if they were filled, and keeps one only if it's filled and no earlier place of
-// its batch is away. That finds each batch exactly once, by its first machine that's away.
-fn Batch.add_away(self, repair: Repair, edit return_days: List<F64>, edit rng: Rng) {
-  repeat_poisson(@per_day() * repair.mean() * F64(@largest), edit rng, (edit each) => {
-    (place, size) = (each.below(@largest), each.between(@smallest, @largest))
-    Progress { still_away, left } = repair.draw_progress(edit each)
-    if place < size and each.chance((1.0 - still_away).pow(F64(place))) {
-      return_days.push(left.draw(edit each))
-      for _ in place + 1..size {
-        if each.chance(still_away) { return_days.push(left.draw(edit each)) }
-      }
-    }
-  })
-}
-
 // Draws which kind of batch a failure is, in proportion to their rates, or none for a single one.
 // `rate` is the fleet's failures per day.
 fn Fleet.draw_kind(self, rate: F64, edit rng: Rng) -> Batch? {
@@ -163,14 +125,14 @@ pub fn Fleet.spares_needed(self, edit rng: Rng) -> Size {
   claim every failure in drawn_failures() { failure.return_days().size <= result }
 
   // It draws the machines that are away just once, unless there's no failure for them to affect.
-  claim Fleet.draw_away.calls.size == if drawn_failures().is_empty() { 0 } else { 1 }
+  claim draw_away.calls.size == if drawn_failures().is_empty() { 0 } else { 1 }
 
   // It draws failures until there are no more.
   claim last Fleet.next_failure returned none
 
   rate = @failures_per_day()
   first = @next_failure(rate, 0.0, edit rng) else return 0
-  var shelf = Shelf(@draw_away(edit rng), first)
+  var shelf = Shelf(draw_away(self, edit rng), first)
   while @next_failure(rate, shelf.today, edit rng) is some(failure) {
     invariant identical(shelf.failures, drawn_failures())
 
@@ -186,4 +148,4 @@ spec fn drawn_failures() -> [Failure] {
 }
 
 // The return days of the machines that the call has drawn as away at the start.
-spec fn drawn_away() -> [F64] { Fleet.draw_away.calls.flat_map(call => call.result else []) }
+spec fn drawn_away() -> [F64] { draw_away.calls.flat_map(call => call.result else []) }
