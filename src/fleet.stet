@@ -1,14 +1,5 @@
-// One simulated planning period.
-//
-// Until its first shortage, a fleet is at full strength whatever its stock, so its failures come at
-// the same steady rate. A running site is taken to have kept that rate all along. One period
-// therefore answers for every stock level at once: it has a shortage just when the stock is less
-// than the most machines that were in repair just after one of its failures.
-import random { Rng }
-import ./draws { unit_exponential }
+// The site that the planner describes, and the mean rates that follow from it.
 import ./repair { Days, Repair }
-import ./running_start { draw_away }
-import ./shelf { Failure, Shelf, runs_short }
 
 pub const days_in_year = 365
 
@@ -68,84 +59,3 @@ pub fn Fleet.expected_away(self) -> F64 {
 
 // A machine that's away at the start is as much work as one of the period's own failures.
 pub fn Fleet.failures_to_simulate(self) -> F64 { @machines_per_period() + @expected_away() }
-
-// Draws which kind of batch a failure is, in proportion to their rates, or none for a single one.
-// `rate` is the fleet's failures per day.
-fn Fleet.draw_kind(self, rate: F64, edit rng: Rng) -> Batch? {
-  // With no batches it takes nothing from the stream, or old seeds would give new reports.
-  claim if @batches.is_empty() { result is none and identical(rng, old rng) }
-
-  last = try @batches.last()
-  var left = rate * rng.float() - @singles_per_day()
-  if left < 0.0 { return none }
-
-  // The last kind takes whatever rounding leaves over.
-  for batch in @batches[..@batches.size - 1] {
-    left -= batch.per_day()
-    if left < 0.0 { return batch }
-  }
-
-  last
-}
-
-// Draws a batch of this kind that fails on this day.
-fn Fleet.draw_batch(self, batch: Batch, day: F64, edit rng: Rng) -> Failure {
-  claim result.day == day and batch.smallest <= result.return_days().size <= batch.largest
-
-  repair = @repair_of(batch)
-  size = rng.between(batch.smallest, batch.largest)
-
-  // allow(slow-guard): it checks each machine once, which costs less than drawing its repair
-  Failure { day, machines: :batch(List.filled_by(size, _ => day + repair.draw(edit rng))) }
-}
-
-// Draws the failure that comes next after this day. Returns none if the period ends first. Single
-// failures and batches together come at one steady rate, which is the sum of theirs.
-inline fn Fleet.next_failure(self, rate: F64, today: F64, edit rng: Rng) -> Failure? {
-  claim if result is some(failure) { failure.day < @period }
-
-  if rate == 0.0 { return none }
-
-  day = today + unit_exponential(edit rng) / rate
-  if day >= @period { return none }
-  if @draw_kind(rate, edit rng) is some(batch) { return @draw_batch(batch, day, edit rng) }
-
-  // allow(slow-guard): there's only one machine to check
-  Failure { day, machines: :single(day + @repair.draw(edit rng)) }
-}
-
-// Simulates one period, and returns the fewest spares that would have seen it through.
-pub fn Fleet.spares_needed(self, edit rng: Rng) -> Size {
-  // A stock is less than the result exactly when one of the failures finds too few spares.
-  claim every stock: Size {
-    runs_short(stock, drawn_away(), drawn_failures()) == (stock < result)
-  }
-
-  // However quick its repairs, a batch is never seen through with fewer spares than its machines.
-  claim every failure in drawn_failures() { failure.return_days().size <= result }
-
-  // It draws the machines that are away just once, unless there's no failure for them to affect.
-  claim draw_away.calls.size == if drawn_failures().is_empty() { 0 } else { 1 }
-
-  // It draws failures until there are no more.
-  claim last Fleet.next_failure returned none
-
-  rate = @failures_per_day()
-  first = @next_failure(rate, 0.0, edit rng) else return 0
-  var shelf = Shelf(draw_away(self, edit rng), first)
-  while @next_failure(rate, shelf.today, edit rng) is some(failure) {
-    invariant identical(shelf.failures, drawn_failures())
-
-    shelf.replace_machines(failure)
-  }
-
-  shelf.spares_needed()
-}
-
-// The failures that the call has drawn so far, in order.
-spec fn drawn_failures() -> [Failure] {
-  Fleet.next_failure.calls.filter_map(call => call.result else none)
-}
-
-// The return days of the machines that the call has drawn as away at the start.
-spec fn drawn_away() -> [F64] { draw_away.calls.flat_map(call => call.result else []) }

@@ -2,6 +2,7 @@
 import parallel
 import random
 import ./fleet { Fleet }
+import ./period
 
 // Consecutive stock levels, including both ends.
 pub data Levels { lowest: Size, highest: Size } where lowest <= highest
@@ -53,13 +54,13 @@ pub fn Tally.trials(self) -> Int {
 // could rely on a Size only if the simulation were proved to end.
 fn simulate_period(fleet: Fleet, seed: u64, number: Int) -> Int {
   // `short_periods` shares this function with the code, so it needs a claim of its own.
-  claim Fleet.spares_needed.calls.size == 1
-  claim last Fleet.spares_needed(self: simulated) returned needed
+  claim period.spares_needed.calls.size == 1
+  claim last period.spares_needed(fleet: simulated) returned needed
     and identical(simulated, fleet)
     and result == needed
 
   var rng = random.stream(seed, number)
-  fleet.spares_needed(edit rng)
+  period.spares_needed(fleet, edit rng)
 }
 
 // How many of the seed's periods, from `first` up to `end`, need more spares than this stock.

@@ -18,7 +18,7 @@ test "a tally counts each period once, wherever sampling paused" (
 
   needed = List.filled_by(first + more, index => {
     var rng = random.stream(seed, index)
-    busy_fleet.spares_needed(edit rng)
+    period.spares_needed(busy_fleet, edit rng)
   })
 
   expect tally.trials() == first + more
