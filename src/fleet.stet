@@ -1,4 +1,7 @@
 // The site that the planner describes, and the mean rates that follow from it.
+//
+// Throughout the code, a failure is one event. A single failure takes down one machine, and a batch
+// takes down all of its machines at once. So a count of failures isn't a count of machines.
 import ./repair { Days, Repair }
 
 pub const days_in_year = 365
@@ -57,5 +60,5 @@ pub fn Fleet.expected_away(self) -> F64 {
   }
 }
 
-// A machine that's away at the start is as much work as one of the period's own failures.
-pub fn Fleet.failures_to_simulate(self) -> F64 { @machines_per_period() + @expected_away() }
+// A machine that's away at the start is as much work as one that fails in the period.
+pub fn Fleet.machines_to_simulate(self) -> F64 { @machines_per_period() + @expected_away() }

@@ -2,8 +2,9 @@
 import ./fleet { Batch, Fleet }
 import ./repair { Repair }
 
-// With many more failures than this in a period, the gaps between them would be lost to rounding.
-pub const most_failures = 1e12
+// If many more machines than this failed in a period, the gaps between failures could be lost to
+// rounding.
+pub const most_machines = 1e12
 
 // In a period that's many more repairs long than this, the repairs would be lost to rounding.
 const most_repair_lengths = 1e12
@@ -35,7 +36,7 @@ spec fn is_ordinary(number: F64) -> Bool { 1e-25 <= number <= 1e25 }
 // These lemmas say `not (x > y)` because that's all that passing a limit shows. `x <= y` would also
 // rule out a NaN, which is what an infinite rate gives over a period of 0 days.
 pub proof fn limits_keep_time(fleet: Fleet) {
-  require not (fleet.machines_per_period() > most_failures)
+  require not (fleet.machines_per_period() > most_machines)
   require not is_too_short(fleet.repair, fleet.period)
   require every batch in fleet.batches { not is_too_short(fleet.repair_of(batch), fleet.period) }
   claim keeps_time(fleet)
@@ -46,7 +47,7 @@ pub proof fn limits_keep_time(fleet: Fleet) {
   }
 
   batches_have_machines(fleet.batches)
-  prove not (fleet.failures_per_day() * fleet.period > most_failures)
+  prove not (fleet.failures_per_day() * fleet.period > most_machines)
   gap_keeps_time(fleet, fleet.failures_per_day())
 }
 
@@ -56,7 +57,7 @@ proof fn repair_keeps_time(fleet: Fleet, repair: Repair) {
 }
 
 proof fn gap_keeps_time(fleet: Fleet, rate: F64) {
-  require not (rate * fleet.period > most_failures)
+  require not (rate * fleet.period > most_machines)
   claim if is_ordinary(rate) { clock_keeps(fleet, 1.0 / rate) }
 }
 

@@ -4,13 +4,13 @@ import io
 import ./confidence { Trials }
 import ./findings
 import ./fleet { Fleet, Servers, Start }
-import ./limits { is_too_short, limits_keep_time, most_failures }
+import ./limits { is_too_short, limits_keep_time, most_machines }
 import ./notation { BatchKind, Candidates, Percentage, RepairTimes, Span, Stock }
 import ./report
 import ./study { Outcome, Study, default_levels }
 
-// Simulating this many failures takes most of a minute on one core.
-const slow_run_failures = 1e9
+// Simulating this many machines takes most of a minute on one core.
+const slow_run_machines = 1e9
 
 type Rate = Percentage where it.value >= 0, "can't be negative"
 type Probability = Percentage where 0 < it.value < 100, "has to be above 0% and below 100%"
@@ -76,11 +76,11 @@ fn plan_study(options: Options) -> Study {
     fail cli.invalid("spares", "--batch: SIZE can't be more than --servers")
   }
 
-  if fleet.machines_per_period() > most_failures {
+  if fleet.machines_per_period() > most_machines {
     fail cli.invalid("spares", "over a trillion failures in one period are too many to simulate")
   }
 
-  if fleet.failures_to_simulate() > most_failures {
+  if fleet.machines_to_simulate() > most_machines {
     fail cli.invalid(
       "spares",
       "over a trillion failures, counting the machines away at the start, are too many to simulate",
@@ -115,7 +115,7 @@ fn warn_about_budget(study: Study) {
   is_hopeless = not study.could_recommend_with(study.budget)
 
   // Each period also draws the failure that falls past its end.
-  if F64(study.budget) * (study.fleet.failures_to_simulate() + 1.0) > slow_run_failures {
+  if F64(study.budget) * (study.fleet.machines_to_simulate() + 1.0) > slow_run_machines {
     advice: LogLine = if is_hopeless { "" } else { " A lower --max-trials ends sooner." }
     Log.line("spares: a close call could take a while here.{advice}")
   }

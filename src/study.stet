@@ -3,7 +3,7 @@ import ./chance { Chance }
 import ./confidence { Sample, Trials, most_trials }
 import ./findings { Row }
 import ./fleet { Fleet }
-import ./limits { most_failures }
+import ./limits { most_machines }
 import ./repair { Repair }
 import ./schedule { Confidence }
 import ./tally { Levels, Tally, short_periods }
@@ -23,7 +23,7 @@ pub data Study {
 // They're chosen before sampling, because the allowed error is shared among them. A poor choice
 // could cost trials, but couldn't make a verdict wrong.
 pub fn default_levels(fleet: Fleet, target: Target) -> Levels {
-  require fleet.failures_to_simulate() <= most_failures
+  require fleet.machines_to_simulate() <= most_machines
 
   // The chance of a shortage is at most the expected failures, times the chance that one of them
   // finds too few spares. So it's enough for that second chance to be exp(-rarity).

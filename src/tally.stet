@@ -87,10 +87,12 @@ fn Tally.of_periods(fleet: Fleet, seed: u64, first: Int, end: Int) -> Tally {
   tally
 }
 
-// The periods are shared among the cores in this many batches.
-const batches = 256
+// The periods are split into this many chunks, which the cores share.
+const chunk_count = 256
 
-fn batch_start(first: Int, end: Int, batch: Int) -> Int { first + (end - first) * batch / batches }
+fn chunk_start(first: Int, end: Int, chunk: Int) -> Int {
+  first + (end - first) * chunk / chunk_count
+}
 
 // Simulates the seed's next periods, until there have been `trials` in all.
 pub fn Tally.sample_until(edit self, fleet: Fleet, seed: u64, trials: Int) {
@@ -104,17 +106,17 @@ pub fn Tally.sample_until(edit self, fleet: Fleet, seed: u64, trials: Int) {
 
   // This isn't a `parallel.fold`, since an invariant can't describe a fold's running total.
   done = @trials()
-  parts = parallel.filled_by(batches, batch => {
+  parts = parallel.filled_by(chunk_count, chunk => {
     Tally.of_periods(
       fleet,
       seed,
-      batch_start(done, trials, batch),
-      batch_start(done, trials, batch + 1),
+      chunk_start(done, trials, chunk),
+      chunk_start(done, trials, chunk + 1),
     )
   })
 
-  for batch, part in parts {
-    invariant @periods() == batch_start(done, trials, batch)
+  for chunk, part in parts {
+    invariant @periods() == chunk_start(done, trials, chunk)
     invariant every stock: Int {
       @periods_needing_over(stock)
         == (old self).periods_needing_over(stock)
