@@ -6,10 +6,14 @@ import ./reader
 fn with_tool(scene: fn()) { scenarios.run(main, autostart: false, scene) }
 
 const question = "--servers 2000 --failure-rate 4% --repair 3d..10d --period 1y --target 1%"
-const warning = "spares: a close call could take a while here. A lower --max-trials ends sooner.\n"
+
+const slow_warning =
+  "spares: a close call could take a while here. A lower --max-trials ends sooner.\n"
+
 const start_warning = "spares: this assumes that no spare is away for repair as the period begins. For a site in service, pass --start running.\n"
 
 const hopeless = "spares: this budget can't show any level to be sufficient."
+const any_budget_warning = "{hopeless} That takes more trials than --max-trials allows.\n"
 
 fn budget_warning(needed: Int) -> Text {
   "{hopeless} That takes a --max-trials of at least {needed}.\n"
@@ -116,7 +120,7 @@ test "at a running site, the same stock is all away for repair" with scenarios {
     """
   with_tool(() => {
     expect run_command("{daily} --repair 1000d --period 30d --spares 200 --start running")
-      == CommandResult { exit_code: 1, stdout: expected, stderr: warning }
+      == CommandResult { exit_code: 1, stdout: expected, stderr: slow_warning }
   })
 }
 
@@ -162,7 +166,7 @@ test "starting with an empty shelf isn't a shortage" with scenarios {
     """
   with_tool(() => {
     expect run_command("{daily} --repair 500d..1500d --period 1e-9d --spares 0..3 --start running")
-      == CommandResult { stdout: expected, stderr: warning }
+      == CommandResult { stdout: expected, stderr: slow_warning }
   })
 }
 
@@ -189,15 +193,16 @@ data Variation {
   seed: u64,
 }
 
-fn Variation.sampling(self) -> Text {
-  start = if @start is some(chosen) { "--start {chosen.name}" } else { "" }
-  "--spares {@lowest}..{@lowest + @more} --max-trials {@budget} --seed {@seed} {start}"
+fn Variation.arguments(self) -> Text {
+  goal = "--target {@target}% --confidence {@confidence}%"
+  sampling = "--spares {@lowest}..{@lowest + @more} --max-trials {@budget} --seed {@seed}"
+  start = if @start is some(chosen) { " --start {chosen.name}" } else { "" }
+  amend(question, "{goal} {sampling}{start}")
 }
 
 test "the verdicts, the conclusion and the exit code agree" (asked: Variation) with scenarios {
   with_tool(() => {
-    goal = "--target {asked.target}% --confidence {asked.confidence}%"
-    result = run_command("{amend(question, goal)} {asked.sampling()}")
+    result = run_command(asked.arguments())
     report = result.stdout
 
     reader.expect_consistent(report)
@@ -215,15 +220,13 @@ test "the verdicts, the conclusion and the exit code agree" (asked: Variation) w
 
 // A fleet that never fails has no shortages, so it shows the best that a budget can do.
 fn Variation.could_recommend(self, budget: Int) -> Bool {
-  goal = "--failure-rate 0% --target {@target}% --confidence {@confidence}%"
-  run_command(amend("{question} {@sampling()}", "{goal} --max-trials {budget}")).exit_code == 0
+  run_command(amend(@arguments(), "--failure-rate 0% --max-trials {budget}")).exit_code == 0
 }
 
 test "it warns just when a budget is hopeless, and names one that isn't" (asked: Variation)
     with scenarios {
   with_tool(() => {
-    goal = "--target {asked.target}% --confidence {asked.confidence}%"
-    result = run_command("{amend(question, goal)} {asked.sampling()}")
+    result = run_command(asked.arguments())
     if asked.could_recommend(asked.budget) {
       expect result.stderr == ""
       return
@@ -312,7 +315,7 @@ test "a fleet that never fails needs no spares" with scenarios {
 test "a run that could be long says so, outside the report" with scenarios {
   with_tool(() => {
     result = run_command("{question} --seed 42 --spares 0 --max-trials 100000000")
-    expect result.stderr == warning
+    expect result.stderr == slow_warning
     expect result.stdout.starts_with("Servers")
   })
 }
@@ -351,10 +354,7 @@ test "a slow run isn't told to lower a budget that's too small already" with sce
   slow = "spares: a close call could take a while here.\n"
   (target, advice) = each(
     ("0.0001%", budget_warning(6_532_090)),
-    (
-      "0.000000001% --confidence 99.9%",
-      "{hopeless} That takes more trials than --max-trials allows.\n",
-    ),
+    ("0.000000001% --confidence 99.9%", any_budget_warning),
   )
 
   with_tool(() => {
@@ -459,7 +459,7 @@ test "a batch needs a spare for each of its machines, even with instant repairs"
   with_tool(() => {
     fleet = "--servers 365 --failure-rate 100% --repair 0d --batch 40/1d"
     expect run_command("{fleet} --period 1y --spares 38..42 --target 10% --seed 1")
-      == CommandResult { stdout: expected, stderr: warning }
+      == CommandResult { stdout: expected, stderr: slow_warning }
   })
 }
 
@@ -487,7 +487,7 @@ test "each kind of batch has its own line and its own repairs" with scenarios {
     fleet =
       "--servers 1200 --failure-rate 0% --repair 1000d --batch 1198..1200/12h/0d --batch 1..1/1w/0d"
     expect run_command("{fleet} --period 1y --spares 1198..1201 --target 10% --seed 1")
-      == CommandResult { stdout: expected, stderr: warning }
+      == CommandResult { stdout: expected, stderr: slow_warning }
   })
 }
 
@@ -537,7 +537,7 @@ test "at a running site, past batches have taken the same stock" with scenarios 
   with_tool(() => {
     fleet = "--servers 5000 --failure-rate 0% --repair 7d --batch 5..15/1d/exp:500d"
     expect run_command("{fleet} --period 30d --spares 2000 --start running --target 10% --seed 1")
-      == CommandResult { exit_code: 1, stdout: expected, stderr: warning }
+      == CommandResult { exit_code: 1, stdout: expected, stderr: slow_warning }
   })
 }
 
@@ -562,7 +562,7 @@ test "past batches aren't a shortage until the period has a failure" with scenar
   with_tool(() => {
     fleet = "--servers 5000 --failure-rate 0% --repair 1000d --batch 10/1d"
     expect run_command("{fleet} --period 1e-9d --spares 0..3 --start running --target 10% --seed 1")
-      == CommandResult { stdout: expected, stderr: warning }
+      == CommandResult { stdout: expected, stderr: slow_warning }
   })
 }
 
@@ -656,11 +656,10 @@ test "a run that no budget could help still shows a level to be insufficient" wi
     Owned: 5 spares, undecided.
 
     """
-  stderr = "{hopeless} That takes more trials than --max-trials allows.\n"
   with_tool(() => {
     strict = amend(daily, "--target 0.000000001% --confidence 99.9%")
     expect run_command("{strict} --repair 1d --period 1y --spares 0 --start full --own 5")
-      == CommandResult { exit_code: 1, stdout: expected, stderr }
+      == CommandResult { exit_code: 1, stdout: expected, stderr: any_budget_warning }
   })
 }
 
@@ -854,12 +853,8 @@ type Owned = Int where 0 <= it <= 20
 test "--own only adds a line, which follows from the table" (asked: Variation, owned: Owned)
     with scenarios {
   with_tool(() => {
-    arguments = amend(question, "--target {asked.target}% {asked.sampling()}")
-    expect_owned_line(
-      arguments,
-      owned,
-      reader.work_out_owned_line(run_command(arguments).stdout, owned),
-    )
+    line = reader.work_out_owned_line(run_command(asked.arguments()).stdout, owned)
+    expect_owned_line(asked.arguments(), owned, line)
   })
 }
 
@@ -879,8 +874,8 @@ test "it never says to buy while a smaller stock might do" (asked: Variation, ow
     with scenarios {
   with_tool(() => {
     // A drawn range of levels seldom has the answer inside it, and this one does.
-    changes = "--target {asked.target}% {each("", "--spares 0..12")} --own {owned}"
-    report = run_command(amend("{question} {asked.sampling()}", changes)).stdout
+    changes = "{each("", "--spares 0..12")} --own {owned}"
+    report = run_command(amend(asked.arguments(), changes)).stdout
     if report.contains("Buy") {
       expect report.contains(", insufficient. Buy ")
       expect reader.levels_called(report, "undecided").is_empty()
