@@ -19,6 +19,10 @@ fn budget_warning(needed: Int) -> Text {
   "{hopeless} That takes a --max-trials of at least {needed}.\n"
 }
 
+fn refusal(reason: Str) -> CommandResult {
+  CommandResult { exit_code: 2, stderr: "spares: {reason} (see --help)\n" }
+}
+
 // Adds the changes to the arguments, and leaves out the options that they replace.
 fn amend(arguments: Str, changes: Str) -> Text {
   kept = arguments.words().list().chunks(2).filter(option => not changes.words().has(option[0]))
@@ -363,46 +367,77 @@ test "a slow run isn't told to lower a budget that's too small already" with sce
   })
 }
 
-test "the machines away at the start count toward the warning" with scenarios {
-  // A period has 600 failures, and 300 or 600 machines are away as it begins.
-  (repair, start, is_slow) =
-    each(("600d", "full", false), ("300d", "running", false), ("600d", "running", true))
+test "machines away at the start, and batches at their mean size, make a run slow" with scenarios {
+  // A period has 600 single failures, and a million trials are slow from 1,000 machines each.
+  (changes, is_slow) = each(
+    // These have 0, 300 and 600 machines away at the start.
+    ("--repair 600d --start full", false),
+    ("--repair 300d --start running", false),
+    ("--repair 600d --start running", true),
+    // These add 390 or 420 machines in batches.
+    ("--batch 1..12/10d", false),
+    ("--batch 1..13/10d", true),
+    ("--batch 3/10d --batch 4/10d", true),
+    ("--batch 1/10d/3300d --start running", false),
+    ("--batch 1..3/20d/3600d --start running", true),
+  )
 
   with_tool(() => {
-    result = run_command("{daily} --period 600d --spares 0 --repair {repair} --start {start}")
+    result = run_command(amend("{daily} --period 600d --spares 0 --repair 0d", changes))
     expect result.exit_code == 1
     expect result.stderr.contains("could take a while") == is_slow
   })
 }
 
-test "the machines away at the start count toward the limit of a trillion" with scenarios {
-  too_many = each(
-    "--servers 100000000 --repair 100000y --period 1h",
-    "--repair 6e11d --period 6e11d",
-    "--repair 0d..1e308d --period 1d --servers 1000000",
+test "machines away at the start, and batches, count toward the trillion" with scenarios {
+  in_period = "over a trillion failures in one period"
+  with_away = "over a trillion failures, counting the machines away at the start,"
+  only_batches = "--servers 1000000 --failure-rate 0% --repair 7d --spares 5 --target 10% --seed 1"
+  (site, changes, too_many) = each(
+    (daily, "--servers 100000000 --repair 100000y --period 1h --start running", with_away),
+    (daily, "--repair 6e11d --period 6e11d --start running", with_away),
+    (daily, "--repair 0d..1e308d --period 1d --servers 1000000 --start running", with_away),
+    (only_batches, "--batch 1000000/1h/200y --period 1h --start running", with_away),
+    (only_batches, "--batch 1000000/1h --repair 200y --period 1h --start running", with_away),
+    (only_batches, "--batch 1..1000000/1d --period 2e6d", in_period),
+    (only_batches, "--batch 1000000/1d --batch 1000000/1d --period 6e5d", in_period),
+    (only_batches, "--batch 1/1e-320d/0d --period 1d --start running", in_period),
   )
 
   with_tool(() => {
-    result = run_command("{amend(daily, too_many)} --start running")
-    expect result.exit_code == 2 and result.stdout == ""
-    expect result.stderr.contains("over a trillion failures, counting the machines away")
+    expect run_command(amend(site, changes)) == refusal("{too_many} are too many to simulate")
   })
 }
 
-test "the limit of a trillion allows long repairs that stay under it" with scenarios {
-  allowed = each("--repair 1e300d --start full", "--repair 9e11d --start running")
+test "the limit of a trillion allows long repairs and batches that stay under it" with scenarios {
+  allowed = each(
+    "--repair 1e300d --start full",
+    "--repair 9e11d --start running",
+    "--repair 0d --batch 365/1d/1e300d --start full",
+    "--repair 0d --batch 1..199/1d/9e9d --start running",
+  )
+
   with_tool(() => {
     expect run_command("{daily} --period 1e-9d {allowed}").exit_code == 0
   })
 }
 
-test "a repair may be as short as a trillionth of the period, or take no time" with scenarios {
-  accepted = each("1d", "exp:1d", "0d..2d", "0d", "exp:0d", "0d..0d")
-  long_period = "--servers 1 --failure-rate 0.00000001% --period 1e12d --target 1% --seed 42"
+test "any repair may be as short as a trillionth of the period, or take no time" with scenarios {
+  // The repair goes on the end of each site, as the fleet's or as its second batch's.
+  (site, recommended, option) = each(
+    ("--servers 1 --failure-rate 0.00000001% --repair ", "1 spare", ""),
+    ("--failure-rate 0% --batch 1/1e12d --batch 3/1e12d/", "3 spares", "--batch: "),
+  )
+
+  arguments = amend(question, "--period 1e12d --seed 42 {site}")
   with_tool(() => {
-    expect run_command("{long_period} --repair {accepted}").stdout.contains("Recommended: 1 spare,")
+    for accepted in ["1d", "exp:1d", "0d..2d", "0d", "exp:0d", "0d..0d"] {
+      expect run_command("{arguments}{accepted}").stdout.contains("Recommended: {recommended},")
+    }
+
     for refused in ["0.99d", "exp:0.99d", "0d..1.99d"] {
-      expect run_command("{long_period} --repair {refused}").exit_code == 2
+      expect run_command("{arguments}{refused}")
+        == refusal("{option}a repair under a trillionth of the period is too short to simulate")
     }
   })
 }
@@ -692,20 +727,15 @@ test "a batch may be as large as the fleet, and no larger" with scenarios {
   small = amend(question, "--servers 30 --max-trials 1")
   with_tool(() => {
     expect run_command("{small} --batch 20..30/10y").stdout.contains("Batch       20 to 30 servers")
-    expect run_command("{small} {each("", "--batch 5/1y")} --batch 20..31/10y") == CommandResult {
-      exit_code: 2,
-      stderr: "spares: --batch: SIZE can't be more than --servers (see --help)\n",
-    }
+    expect run_command("{small} {each("", "--batch 5/1y")} --batch 20..31/10y")
+      == refusal("--batch: SIZE can't be more than --servers")
   })
 }
 
 test "a batch that's too large is refused before a period that's too long" with scenarios {
   with_tool(() => {
     expect run_command(amend(question, "--servers 30 --repair 7d --batch 31/1y --period 1e300y"))
-      == CommandResult {
-        exit_code: 2,
-        stderr: "spares: --batch: SIZE can't be more than --servers (see --help)\n",
-      }
+      == refusal("--batch: SIZE can't be more than --servers")
   })
 }
 
@@ -714,59 +744,6 @@ test "a wrong batch is refused by name, even after a good one" with scenarios {
   with_tool(() => {
     result = run_command("{question} --batch 20/10y --batch {wrong}")
     expect result.exit_code == 2 and result.stdout == "" and result.stderr.contains("--batch")
-  })
-}
-
-test "a batch's machines count toward the warning, at its mean size" with scenarios {
-  // A period has 600 single failures, and each of these adds 390 or 420 machines.
-  (batches, is_slow) = each(
-    ("--batch 1..12/10d", false),
-    ("--batch 1..13/10d", true),
-    ("--batch 3/10d --batch 4/10d", true),
-    ("--batch 1/10d/3300d --start running", false),
-    ("--batch 1..3/20d/3600d --start running", true),
-  )
-
-  with_tool(() => {
-    result = run_command("{daily} --period 600d --spares 0 --repair 0d {batches}")
-    expect result.exit_code == 1
-    expect result.stderr.contains("could take a while") == is_slow
-  })
-}
-
-test "a batch's machines count toward the limit of a trillion" with scenarios {
-  too_many = each(
-    "--batch 1000000/1h/200y --period 1h --start running",
-    "--batch 1000000/1h --repair 200y --period 1h --start running",
-    "--batch 1..1000000/1d --period 2e6d",
-    "--batch 1000000/1d --batch 1000000/1d --period 6e5d",
-    "--batch 1/1e-320d/0d --period 1d --start running",
-  )
-
-  with_tool(() => {
-    fleet = amend("--servers 1000000 --failure-rate 0% --repair 7d", too_many)
-    result = run_command("{fleet} --spares 5 --target 10% --seed 1")
-    expect result.exit_code == 2 and result.stdout == ""
-    expect result.stderr.contains("over a trillion failures")
-  })
-}
-
-test "the limit of a trillion allows batches that stay under it" with scenarios {
-  allowed = each("--batch 365/1d/1e300d --start full", "--batch 1..199/1d/9e9d --start running")
-  with_tool(() => {
-    expect run_command("{daily} --repair 0d --period 1e-9d {allowed}").exit_code == 0
-  })
-}
-
-test "a batch's repair may be a trillionth of the period, or take no time" with scenarios {
-  (accepted, refused) = each(("1d", "0.99d"), ("exp:0d", "exp:0.99d"), ("0d..2d", "0d..1.99d"))
-  long_period = amend(question, "--failure-rate 0% --period 1e12d --seed 42 --batch 1/1e12d")
-  message = "--batch: a repair under a trillionth of the period is too short to simulate"
-  with_tool(() => {
-    expect run_command("{long_period} --batch 3/1e12d/{accepted}").stdout
-      .contains("Recommended: 3 spares,")
-    expect run_command("{long_period} --batch 3/1e12d/{refused}")
-      == CommandResult { exit_code: 2, stderr: "spares: {message} (see --help)\n" }
   })
 }
 
@@ -924,15 +901,14 @@ table Mistake     | arguments: Str                      | message: Str {
 test "a wrong option is refused with its reason" with scenarios {
   mistake = each(Mistake.all)
   with_tool(() => {
-    expect run_command(amend(question, mistake.arguments))
-      == CommandResult { exit_code: 2, stderr: "spares: {mistake.message} (see --help)\n" }
+    expect run_command(amend(question, mistake.arguments)) == refusal("{mistake.message}")
   })
 }
 
 test "a second --repair is refused, and doesn't replace the first" with scenarios {
   with_tool(() => {
     expect run_command("{amend(question, "--repair 30d --repair 1d")} --seed 42")
-      == CommandResult { exit_code: 2, stderr: "spares: --repair was given twice (see --help)\n" }
+      == refusal("--repair was given twice")
   })
 }
 
@@ -951,8 +927,7 @@ test "every option in the help but --batch is refused twice, even with one value
       if name == "--batch" {
         expect result.stdout.count("\nBatch ") == 2
       } else {
-        expect result
-          == CommandResult { exit_code: 2, stderr: "spares: {name} was given twice (see --help)\n" }
+        expect result == refusal("{name} was given twice")
       }
     }
   })
