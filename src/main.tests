@@ -1,32 +1,16 @@
 // These tests run the real main on a simulated machine.
 import server/scenarios { CommandResult, run_command }
 import ./chance { Percent }
+import ./command/helpers {
+  Variation, amend, any_budget_warning, budget_warning, daily, hopeless, question, slow_warning,
+  start_warning,
+}
 import ./reader
 
-fn with_tool(scene: fn()) { scenarios.run(main, autostart: false, scene) }
-
-const question = "--servers 2000 --failure-rate 4% --repair 3d..10d --period 1y --target 1%"
-
-const slow_warning =
-  "spares: a close call could take a while here. A lower --max-trials ends sooner.\n"
-
-const start_warning = "spares: this assumes that no spare is away for repair as the period begins. For a site in service, pass --start running.\n"
-
-const hopeless = "spares: this budget can't show any level to be sufficient."
-const any_budget_warning = "{hopeless} That takes more trials than --max-trials allows.\n"
-
-fn budget_warning(needed: Int) -> Text {
-  "{hopeless} That takes a --max-trials of at least {needed}.\n"
-}
+pub fn with_tool(scene: fn()) { scenarios.run(main, autostart: false, scene) }
 
 fn refusal(reason: Str) -> CommandResult {
   CommandResult { exit_code: 2, stderr: "spares: {reason} (see --help)\n" }
-}
-
-// Adds the changes to the arguments, and leaves out the options that they replace.
-fn amend(arguments: Str, changes: Str) -> Text {
-  kept = arguments.words().list().chunks(2).filter(option => not changes.words().has(option[0]))
-  "{kept.map(option => option.join(" ")).join(" ")} {changes}"
 }
 
 test "a small budget leaves levels undecided, and they aren't recommended" with scenarios {
@@ -78,9 +62,6 @@ test "a seed gives the shortages that it always gave" with scenarios {
     expect rows[1..].map(row => row.words().list()[1]).join(" ") == shortages
   })
 }
-
-// This fleet has one failure a day.
-const daily = "--servers 365 --failure-rate 100% --target 10% --seed 1"
 
 test "from a full shelf, a stock only has to cover the period's failures" with scenarios {
   expected = """
@@ -184,24 +165,6 @@ test "with no sufficient level, it recommends nothing and exits with 1" with sce
     expect unsure.exit_code == 1
     expect unsure.stdout.contains("No recommendation: no level was shown to be sufficient.")
   })
-}
-
-// These are small enough to give every kind of conclusion for `question`, whose answer is near 8.
-data Variation {
-  target: Int where 1 <= it <= 99,
-  confidence: Int where 1 <= it <= 99,
-  lowest: Int where 0 <= it <= 10,
-  more: Int where 0 <= it <= 8,
-  budget: Int where 1 <= it <= 500,
-  start: Start?,
-  seed: u64,
-}
-
-fn Variation.arguments(self) -> Text {
-  goal = "--target {@target}% --confidence {@confidence}%"
-  sampling = "--spares {@lowest}..{@lowest + @more} --max-trials {@budget} --seed {@seed}"
-  start = if @start is some(chosen) { " --start {chosen.name}" } else { "" }
-  amend(question, "{goal} {sampling}{start}")
 }
 
 test "the verdicts, the conclusion and the exit code agree" (asked: Variation) with scenarios {
