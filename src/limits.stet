@@ -9,7 +9,32 @@ pub const most_machines = 1e12
 // In a period that's many more repairs long than this, the repairs would be lost to rounding.
 const most_repair_lengths = 1e12
 
-pub fn is_too_short(repair: Repair, period: F64) -> Bool {
+// To the planner, each machine is a failure, so that's what these messages call them.
+pub table Refusal        | message: LogLine {
+  batch_too_large        | "--batch: SIZE can't be more than --servers"
+  too_many_in_period     | "over a trillion failures in one period are too many to simulate"
+  too_many_with_away     | "over a trillion failures, counting the machines away at the start, are too many to simulate"
+  repair_too_short       | "a repair under a trillionth of the period is too short to simulate"
+  batch_repair_too_short | "--batch: a repair under a trillionth of the period is too short to simulate"
+}
+
+// Returns the first reason that this fleet can't be simulated, if there is one.
+pub fn refusal(fleet: Fleet) -> Refusal? {
+  claim if result is none { keeps_time(fleet) }
+
+  if fleet.batches.any(batch => batch.largest > fleet.servers) { return :batch_too_large }
+  if fleet.machines_per_period() > most_machines { return :too_many_in_period }
+  if fleet.machines_to_simulate() > most_machines { return :too_many_with_away }
+  if is_too_short(fleet.repair, fleet.period) { return :repair_too_short }
+  if fleet.batches.any(batch => is_too_short(fleet.repair_of(batch), fleet.period)) {
+    return :batch_repair_too_short
+  }
+
+  proof limits_keep_time(fleet)
+  none
+}
+
+fn is_too_short(repair: Repair, period: F64) -> Bool {
   0.0 < repair.mean() < period / most_repair_lengths
 }
 
@@ -35,7 +60,7 @@ spec fn is_ordinary(number: F64) -> Bool { 1e-25 <= number <= 1e25 }
 
 // These lemmas say `not (x > y)` because that's all that passing a limit shows. `x <= y` would also
 // rule out a NaN, which is what an infinite rate gives over a period of 0 days.
-pub proof fn limits_keep_time(fleet: Fleet) {
+proof fn limits_keep_time(fleet: Fleet) {
   require not (fleet.machines_per_period() > most_machines)
   require not is_too_short(fleet.repair, fleet.period)
   require every batch in fleet.batches { not is_too_short(fleet.repair_of(batch), fleet.period) }

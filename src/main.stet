@@ -4,7 +4,7 @@ import io
 import ./confidence { Trials }
 import ./findings
 import ./fleet { Fleet, Servers, Start }
-import ./limits { is_too_short, limits_keep_time, most_machines }
+import ./limits
 import ./notation { BatchKind, Candidates, Percentage, RepairTimes, Span, Stock }
 import ./report
 import ./study { Outcome, Study, default_levels }
@@ -55,57 +55,36 @@ data Question { study: Study, owned: Size?, is_start_chosen: Bool }
 
 fn read_question() -> Question {
   options = cli.read<Options>("spares", reject_repeats: true, prints_help: false)
+  fleet = options.fleet()
+  if limits.refusal(fleet) is some(refusal) { fail cli.invalid("spares", refusal.message) }
+
   Question {
-    study: plan_study(options),
+    study: options.study_of(fleet),
     owned: options.own?.spares,
     is_start_chosen: options.start is not none,
   }
 }
 
-fn plan_study(options: Options) -> Study {
-  fleet = Fleet {
-    servers: options.servers,
-    failure_rate: F64(options.failure_rate.value) / 100.0,
-    repair: options.repair.repair,
-    period: options.period.days,
-    start: options.start else :full,
-    batches: options.batches.map(kind => kind.batch),
+fn Options.fleet(self) -> Fleet {
+  Fleet {
+    servers: @servers,
+    failure_rate: F64(@failure_rate.value) / 100.0,
+    repair: @repair.repair,
+    period: @period.days,
+    start: @start else :full,
+    batches: @batches.map(kind => kind.batch),
   }
+}
 
-  if fleet.batches.any(batch => batch.largest > fleet.servers) {
-    fail cli.invalid("spares", "--batch: SIZE can't be more than --servers")
-  }
-
-  if fleet.machines_per_period() > most_machines {
-    fail cli.invalid("spares", "over a trillion failures in one period are too many to simulate")
-  }
-
-  if fleet.machines_to_simulate() > most_machines {
-    fail cli.invalid(
-      "spares",
-      "over a trillion failures, counting the machines away at the start, are too many to simulate",
-    )
-  }
-
-  if is_too_short(fleet.repair, fleet.period) {
-    fail cli.invalid("spares", "a repair under a trillionth of the period is too short to simulate")
-  }
-
-  if fleet.batches.any(batch => is_too_short(fleet.repair_of(batch), fleet.period)) {
-    fail cli.invalid(
-      "spares",
-      "--batch: a repair under a trillionth of the period is too short to simulate",
-    )
-  }
-
-  proof limits_keep_time(fleet)
+// The fleet has to be within the limits, or it has no default levels.
+fn Options.study_of(self, fleet: Fleet) -> Study {
   Study {
     fleet,
-    levels: options.spares?.levels else default_levels(fleet, options.target.value),
-    target: options.target.value,
-    confidence: options.confidence.value,
-    budget: options.max_trials,
-    seed: options.seed else Random.bytes(8).load_le64(0),
+    levels: @spares?.levels else default_levels(fleet, @target.value),
+    target: @target.value,
+    confidence: @confidence.value,
+    budget: @max_trials,
+    seed: @seed else Random.bytes(8).load_le64(0),
   }
 }
 
