@@ -8,9 +8,7 @@ import ./limits
 import ./notation { BatchKind, Candidates, Percentage, RepairTimes, Span, Stock }
 import ./report
 import ./study { Outcome, Study, default_levels }
-
-// Simulating this many machines takes most of a minute on one core.
-const slow_run_machines = 1e9
+import ./warnings
 
 type Rate = Percentage where it.value >= 0, "can't be negative"
 type Probability = Percentage where 0 < it.value < 100, "has to be above 0% and below 100%"
@@ -88,25 +86,8 @@ fn Options.study_of(self, fleet: Fleet) -> Study {
   }
 }
 
-// Nothing else is printed until sampling ends, so a long run could be mistaken for a hang, and a
-// hopeless one would be waited for.
-fn warn_about_budget(study: Study) {
-  is_hopeless = not study.could_recommend_with(study.budget)
-
-  // Each period also draws the failure that falls past its end.
-  if F64(study.budget) * (study.fleet.machines_to_simulate() + 1.0) > slow_run_machines {
-    advice: LogLine = if is_hopeless { "" } else { " A lower --max-trials ends sooner." }
-    Log.line("spares: a close call could take a while here.{advice}")
-  }
-
-  if is_hopeless {
-    remedy: LogLine = match study.budget_needed() {
-      some(needed) => "a --max-trials of at least {needed}"
-      none => "more trials than --max-trials allows"
-    }
-
-    Log.line("spares: this budget can't show any level to be sufficient. That takes {remedy}.")
-  }
+fn warn(warning: LogLine?) {
+  if warning is some(line) { Log.line(line) }
 }
 
 // std/cli can print this itself, but then exits with 101 if it's lost.
@@ -161,16 +142,12 @@ fn main() -> u8 {
     return if e.reason is :help { print_help(e.help) } else { cli.report(e) }
   }
 
-  warn_about_budget(study)
+  warn(warnings.slow_run(study))
+  warn(warnings.hopeless_budget(study))
   outcome = study.run()
   exit_code = print_report(study, outcome, owned)
 
   // This comes last, so that a long table doesn't scroll it away.
-  if owned is not none and not is_start_chosen {
-    Log.line(
-      "spares: this assumes that no spare is away for repair as the period begins. For a site in service, pass --start running."
-    )
-  }
-
+  warn(warnings.assumed_start(owned, is_start_chosen))
   exit_code
 }
