@@ -10,6 +10,14 @@ import ./report
 import ./study { Outcome, Study, default_levels }
 import ./warnings
 
+// A refused command line exits with 2, which comes from `cli.report`.
+table Ending        | exit_code: u8 {
+  help_shown        | 0
+  recommendation    | 0
+  no_recommendation | 1
+  output_lost       | 3
+}
+
 type Rate = Percentage where it.value >= 0, "can't be negative"
 type Probability = Percentage where 0 < it.value < 100, "has to be above 0% and below 100%"
 type Period = Span where it.days > 0.0, "has to be longer than 0"
@@ -90,22 +98,26 @@ fn warn(warning: LogLine?) {
   if warning is some(line) { Log.line(line) }
 }
 
-// std/cli can print this itself, but then exits with 101 if it's lost.
-fn print_help(lines: [LogLine]) -> u8 {
-  io.with_stdout(add => for line in lines { add("{line.unquoted()}\n") }) catch e {
-    return io.report(3, "spares: the output was lost: {e}")
+// Returns `ending` if all of the text was written. Otherwise it complains, and ends as lost output.
+fn print(text: Str, ending: Ending, complaint: LogLine) -> Ending {
+  io.with_stdout(add => add(text)) catch e {
+    Log.line("spares: {complaint}: {e}")
+    return :output_lost
   }
 
-  0
+  ending
 }
 
-// Returns the exit code.
-fn print_report(study: Study, outcome: Outcome, owned: Size?) -> u8 {
-  io.with_stdout(add => add(report.render(study, outcome, owned))) catch e {
-    return io.report(3, "spares: the report is incomplete: {e}")
-  }
+// std/cli can print this itself, but then exits with 101 if it's lost.
+fn print_help(lines: [LogLine]) -> Ending {
+  help = lines.map(line => "{line.unquoted()}\n").join("")
+  print(help, :help_shown, complaint: "the output was lost")
+}
 
-  if findings.recommend(outcome.rows, study.target) is none { 1 } else { 0 }
+fn print_report(study: Study, outcome: Outcome, owned: Size?) -> Ending {
+  recommended = findings.recommend(outcome.rows, study.target)
+  ending: Ending = if recommended is none { :no_recommendation } else { :recommendation }
+  print(report.render(study, outcome, owned), ending, complaint: "the report is incomplete")
 }
 
 fn main() -> u8 {
@@ -139,15 +151,15 @@ fn main() -> u8 {
   }
 
   Question { study, owned, is_start_chosen } = read_question() catch e {
-    return if e.reason is :help { print_help(e.help) } else { cli.report(e) }
+    return if e.reason is :help { print_help(e.help).exit_code } else { cli.report(e) }
   }
 
   warn(warnings.slow_run(study))
   warn(warnings.hopeless_budget(study))
   outcome = study.run()
-  exit_code = print_report(study, outcome, owned)
+  ending = print_report(study, outcome, owned)
 
   // This comes last, so that a long table doesn't scroll it away.
   warn(warnings.assumed_start(owned, is_start_chosen))
-  exit_code
+  ending.exit_code
 }
