@@ -2,12 +2,13 @@
 import cli
 import io
 import ./confidence { Trials }
+import ./default_levels
 import ./findings
 import ./fleet { Fleet, Servers, Start }
 import ./limits
 import ./notation { BatchKind, Candidates, Percentage, RepairTimes, Span, Stock }
 import ./report
-import ./study { Outcome, Study, default_levels }
+import ./study { Outcome, Study }
 import ./warnings
 
 // A refused command line exits with 2, which comes from `cli.report`.
@@ -86,7 +87,7 @@ fn Options.fleet(self) -> Fleet {
 fn Options.study_of(self, fleet: Fleet) -> Study {
   Study {
     fleet,
-    levels: @spares?.levels else default_levels(fleet, @target.value),
+    levels: @spares?.levels else default_levels.choose(fleet, @target.value),
     target: @target.value,
     confidence: @confidence.value,
     budget: @max_trials,
