@@ -1,6 +1,6 @@
 // Samples until every level is settled, or the trial budget runs out.
 import ./chance { Chance }
-import ./confidence { Sample, Trials, most_trials }
+import ./confidence { Sample, Trials }
 import ./findings { Row }
 import ./fleet { Fleet }
 import ./schedule { Confidence }
@@ -17,51 +17,10 @@ pub data Study {
   seed: u64,
 }
 
-// Whether a level that never ran short would be sufficient by the end of this budget. No other
-// level's range has a lower top, at that check or an earlier one.
-pub fn Study.could_recommend_with(self, budget: Trials) -> Bool {
-  error = schedule.error_per_bound(@confidence, @levels, checks: schedule.checkpoints(budget).size)
-  Sample { shortages: 0, trials: budget }.bounds(error).verdict(@target) == :sufficient
-}
-
-// Returns the smallest budget above this study's that could recommend a level, if there is one.
-pub fn Study.budget_needed(self) -> Trials? {
-  require not @could_recommend_with(@budget)
-
-  claim match result {
-    some(needed) =>
-      needed > @budget and @could_recommend_with(needed) and not @could_recommend_with(needed - 1)
-    none => not @could_recommend_with(most_trials)
-  }
-
-  // A budget just past a check has one more check to share the error, so it can do worse than a
-  // smaller one. Bisection is only safe between two neighboring checks.
-  var too_few = @budget
-  checks = schedule.checkpoints(most_trials)
-  for at, check in checks {
-    invariant too_few >= @budget and not @could_recommend_with(too_few)
-    invariant at == 0 or checks[at - 1] <= too_few
-
-    if check <= too_few { continue }
-    if @could_recommend_with(check) { return @least_budget_between(too_few, check) }
-    too_few = check
-  }
-
-  none
-}
-
-fn Study.least_budget_between(self, too_few: Trials, enough: Trials) -> Trials {
-  require too_few < enough, not @could_recommend_with(too_few), @could_recommend_with(enough)
-  claim result > too_few
-  claim @could_recommend_with(result) and not @could_recommend_with(result - 1)
-
-  var low = too_few, high = enough
-  while high - low > 1 {
-    middle = (low + high) / 2
-    if @could_recommend_with(middle) { high = middle } else { low = middle }
-  }
-
-  high
+// Returns the error allowed to each end of a range, if the study had this budget. The warning of a
+// hopeless budget predicts what `run` will find, so they both take it from here.
+pub fn Study.error_per_bound(self, budget: Trials) -> F64 {
+  schedule.error_per_bound(@confidence, @levels, checks: schedule.checkpoints(budget).size)
 }
 
 // The rows are those of the last check.
@@ -113,7 +72,7 @@ pub fn Study.run(self) -> Outcome uses nothing {
   }
 
   checkpoints = schedule.checkpoints(@budget)
-  error = schedule.error_per_bound(@confidence, @levels, checks: checkpoints.size)
+  error = @error_per_bound(@budget)
 
   var tally = Tally()
   for at, trials in checkpoints {

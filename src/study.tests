@@ -53,36 +53,6 @@ test "too few trials don't show a level sufficient, even with no shortage" {
   expect findings.recommend(study.run().rows, 10) is none
 }
 
-type LooseTarget = Percent where 0.3 <= it <= 20
-type SmallBudget = Int where 1 <= it <= 2_000
-
-test "the budget needed is the first above the study's that could recommend a level" (
-  target: LooseTarget,
-  budget: SmallBudget,
-) {
-  study = Study { ..poisson_study, target, budget }
-  if study.could_recommend_with(budget) { return }
-
-  var needed = budget + 1
-  while not study.could_recommend_with(needed) { needed += 1 }
-  expect study.budget_needed() == needed
-}
-
-// The budgets in these two tests were worked out separately, in decimal arithmetic with 60 digits.
-test "a budget just past a check can be too small, though the one at the check isn't" {
-  // With 8 levels, no shortages take 793 trials if there are 4 checks, and 818 if there are 5.
-  study = Study { ..poisson_study, target: 0.9 }
-  expect Study { ..study, budget: each(1, 700, 792) }.budget_needed() == 793
-  expect study.could_recommend_with(800)
-  expect Study { ..study, budget: each(801, 817) }.budget_needed() == 818
-}
-
-test "the smallest target can take nearly the largest budget, or more" {
-  study = Study { ..poisson_study, target: 0.000000001 }
-  expect study.budget_needed() == 933_366_905_724
-  expect Study { ..study, confidence: 99, budget: each(1, most_trials) }.budget_needed() is none
-}
-
 // The hardest case for repeated checks: sampling goes on until chance pushes a range off the truth.
 test "over many seeds, the ranges hold together at least as often as the confidence says" {
   set_time_limit(120s)

@@ -1,4 +1,5 @@
 // The three warnings. Each function returns its line, or none if there's nothing to warn of.
+import ./budget { budget_needed, could_recommend }
 import ./study { Study }
 
 // Simulating this many machines takes most of a minute on one core.
@@ -11,7 +12,7 @@ pub fn slow_run(study: Study) -> LogLine? {
   if machines <= slow_run_machines { return none }
 
   // A budget that's too small already shouldn't be lowered.
-  advice: LogLine = if study.could_recommend_with(study.budget) {
+  advice: LogLine = if could_recommend(study, study.budget) {
     " A lower --max-trials ends sooner."
   } else {
     ""
@@ -22,9 +23,9 @@ pub fn slow_run(study: Study) -> LogLine? {
 
 // This saves waiting for a run that can't recommend anything.
 pub fn hopeless_budget(study: Study) -> LogLine? {
-  if study.could_recommend_with(study.budget) { return none }
+  if could_recommend(study, study.budget) { return none }
 
-  remedy: LogLine = match study.budget_needed() {
+  remedy: LogLine = match budget_needed(study) {
     some(needed) => "a --max-trials of at least {needed}"
     none => "more trials than --max-trials allows"
   }
