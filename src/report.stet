@@ -8,9 +8,7 @@ import ./repair { Repair }
 import ./study { Outcome, Study }
 import ./tally { Levels }
 
-pub fn render(study: Study, outcome: Outcome, owned: Size? = none) -> Text uses nothing {
-  claim result.ends_with(conclusion(outcome.rows, study.target, owned))
-
+pub fn render(study: Study, outcome: Outcome, owned: Size?) -> Text uses nothing {
   // Nothing above the conclusion depends on the spares owned.
   claim result
     == "{describe_inputs(study, outcome)}\n{level_table(outcome.rows, study.target)}\n{conclusion(outcome.rows, study.target, owned)}"
@@ -163,14 +161,10 @@ fn undecided_levels(rows: [Row], target: Chance) -> List<Levels> {
   ranges
 }
 
-fn conclusion(rows: [Row], target: Chance, owned: Size? = none) -> Text {
+fn conclusion(rows: [Row], target: Chance, owned: Size?) -> Text {
   claim match findings.recommend(rows, target) {
     some(stock) => result.starts_with("Recommended: {stock.with_commas()} spare")
     none => result.starts_with("No recommendation: ")
-  }
-
-  claim if not undecided_levels(rows, target).is_empty() {
-    result.ends_with(undecided_line(undecided_levels(rows, target)))
   }
 
   // The spares owned add their line just after the recommendation, and change nothing else.

@@ -35,11 +35,11 @@ test "a range close to the target gets the places that show its verdict" {
 test "a small target gets more places" { expect places_to_show([insufficient], 0.01) == 4 }
 
 test "the conclusion names what's recommended and what's undecided" {
-  expect conclusion([insufficient, undecided, sufficient], 1).lines() == [
+  expect conclusion([insufficient, undecided, sufficient], 1, owned: none).lines() == [
     "Recommended: 4 spares, the fewest shown to be sufficient.",
     "Undecided: 3. The trial budget ran out, and a larger --max-trials may help.",
   ]
-  expect conclusion([insufficient, undecided], 1).lines() == [
+  expect conclusion([insufficient, undecided], 1, owned: none).lines() == [
     "No recommendation: no level was shown to be sufficient.",
     "Undecided: 3. The trial budget ran out, and a larger --max-trials may help.",
   ]
@@ -51,8 +51,9 @@ test "neighboring undecided rows are named as one range" {
 }
 
 test "the conclusion says when the answer may be outside the levels tried" {
-  expect conclusion([sufficient], 1) == "Recommended: 4 spares. Lower levels weren't tried.\n"
-  expect conclusion([insufficient], 1)
+  expect conclusion([sufficient], 1, owned: none)
+    == "Recommended: 4 spares. Lower levels weren't tried.\n"
+  expect conclusion([insufficient], 1, owned: none)
     == "No recommendation: every level tried is insufficient. Try higher ones with --spares.\n"
 }
 
@@ -145,7 +146,7 @@ test "a report agrees with itself, with verdicts in any order and ranges close t
   fleet = Fleet { servers: 1, failure_rate: 0.1, repair: :fixed(1.0), period: 1.0 }
   levels = Levels { lowest: Int(lowest), highest: next - 1 }
   study = Study { fleet, levels, target, confidence: 95, budget: trials, seed: 1 }
-  report = render(study, Outcome { trials, rows })
+  report = render(study, Outcome { trials, rows }, owned: none)
   reader.expect_consistent(report)
 
   printed = reader.printed_levels(report)
