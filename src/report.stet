@@ -163,14 +163,14 @@ fn undecided_levels(rows: [Row], target: Chance) -> List<Levels> {
 
 fn conclusion(rows: [Row], target: Chance, owned: Size?) -> Text {
   claim match findings.recommend(rows, target) {
-    some(stock) => result.starts_with("Recommended: {stock.with_commas()} spare")
+    some(recommended) => result.starts_with("Recommended: {recommended.with_commas()} spare")
     none => result.starts_with("No recommendation: ")
   }
 
   // The spares owned add their line just after the recommendation, and change nothing else.
   claim result
     == recommendation_line(rows, target)
-      + (if owned is some(stock) { owned_line(rows, target, stock) } else { "" })
+      + (if owned is some(spares) { owned_line(rows, target, spares) } else { "" })
       + (if undecided_levels(rows, target).is_empty() {
         ""
       } else {
@@ -179,17 +179,16 @@ fn conclusion(rows: [Row], target: Chance, owned: Size?) -> Text {
 
   undecided = undecided_levels(rows, target)
   var text = recommendation_line(rows, target)
-  if owned is some(stock) { text.add(owned_line(rows, target, stock)) }
+  if owned is some(spares) { text.add(owned_line(rows, target, spares)) }
   if not undecided.is_empty() { text.add(undecided_line(undecided)) }
   text
 }
 
 fn recommendation_line(rows: [Row], target: Chance) -> Text {
   match findings.recommend(rows, target) {
-    some(stock) if stock > 0 and stock == rows[0].levels.lowest =>
-      "Recommended: {stock.with_noun("spare", "spares")}. Lower levels weren't tried.\n"
-    some(stock) =>
-      "Recommended: {stock.with_noun("spare", "spares")}, the fewest shown to be sufficient.\n"
+    some(recommended) if recommended > 0 and recommended == rows[0].levels.lowest =>
+      "Recommended: {recommended.with_noun("spare", "spares")}. Lower levels weren't tried.\n"
+    some(recommended) => "Recommended: {recommended.with_noun("spare", "spares")}, the fewest shown to be sufficient.\n"
     none if undecided_levels(rows, target).is_empty() =>
       "No recommendation: every level tried is insufficient. Try higher ones with --spares.\n"
     none => "No recommendation: no level was shown to be sufficient.\n"
@@ -206,43 +205,50 @@ fn owned_line(rows: [Row], target: Chance, owned: Size) -> Text {
   // It never says to buy unless every smaller purchase, including none, leaves the stock at or
   // below a level that was shown to be insufficient.
   claim if result.ends_with(" more.\n") {
-    findings.recommend(rows, target) is some(stock) and every level in owned..stock {
+    findings.recommend(rows, target) is some(recommended) and every level in owned..recommended {
       any row in rows { level <= row.levels.highest and row.bounds.low > target }
     }
   }
 
   // A stock below the recommended level is told what makes it up, and how sure that need is.
   claim match findings.recommend(rows, target) {
-    some(stock) if owned < stock and findings.bounds_for(rows, stock - 1).low > target =>
-      result.ends_with(". Buy {(stock - owned).with_commas()} more.\n")
-    some(stock) if owned < stock and findings.bounds_for(rows, owned).low > target =>
+    some(recommended)
+      if owned < recommended and findings.bounds_for(rows, recommended - 1).low > target =>
+        result.ends_with(". Buy {(recommended - owned).with_commas()} more.\n")
+    some(recommended) if owned < recommended and findings.bounds_for(rows, owned).low > target =>
       result.ends_with(
-        ". {(stock - owned).with_commas()} more would be enough, but fewer may do.\n"
+        ". {(recommended - owned).with_commas()} more would be enough, but fewer may do.\n"
       )
-    some(stock) if owned < stock => result.ends_with(
-      ". {(stock - owned).with_commas()} more would be enough, but you may need none.\n"
+    some(recommended) if owned < recommended => result.ends_with(
+      ". {(recommended - owned).with_commas()} more would be enough, but you may need none.\n"
     )
     else => not result.ends_with(" more.\n")
   }
 
   verdict = findings.bounds_for(rows, owned).verdict(target)
-  line = "Owned: {owned.with_noun("spare", "spares")}, {verdict.name}."
-  stock = findings.recommend(rows, target) else return "{line}\n"
-  if owned == stock { return "{line}\n" }
-  if owned > stock {
-    return "{line} That's {(owned - stock).with_commas()} more than recommended.\n"
+  advice = match findings.recommend(rows, target) {
+    some(recommended) if owned < recommended => " {buying_advice(rows, target, owned, recommended)}"
+    some(recommended) if owned > recommended =>
+      " That's {(owned - recommended).with_commas()} more than recommended."
+    else => ""
   }
 
-  more = (stock - owned).with_commas()
-  if findings.bounds_for(rows, stock - 1).verdict(target) == :insufficient {
-    return "{line} Buy {more} more.\n"
-  }
+  "Owned: {owned.with_noun("spare", "spares")}, {verdict.name}.{advice}\n"
+}
 
-  if verdict == :insufficient {
-    return "{line} {more} more would be enough, but fewer may do.\n"
-  }
+// Says how many spares would bring the owned stock up to the recommended level, and how sure that
+// need is.
+fn buying_advice(rows: [Row], target: Chance, owned: Size, recommended: Size) -> Text {
+  require owned < recommended
 
-  "{line} {more} more would be enough, but you may need none.\n"
+  more = (recommended - owned).with_commas()
+  if findings.bounds_for(rows, recommended - 1).verdict(target) == :insufficient {
+    "Buy {more} more."
+  } else if findings.bounds_for(rows, owned).verdict(target) == :insufficient {
+    "{more} more would be enough, but fewer may do."
+  } else {
+    "{more} more would be enough, but you may need none."
+  }
 }
 
 fn undecided_line(undecided: [Levels]) -> Text {
