@@ -102,14 +102,20 @@ const batch_fleet = Fleet {
   batches: [Batch { smallest: 2, largest: 4, every: 100.0 }],
 }
 
-// The true chance of a shortage for those two fleets, in percent. This steps through the chance
-// that each number of machines is away, with no shortage yet. A running site may start above the
-// stock.
+// The true chance of a shortage, in percent, for a fleet whose repairs are all exponential with one
+// mean, and that hardly ever has 30 machines away. This steps through the chance that each number
+// of machines is away, with no shortage yet. A running site may start above the stock.
 fn markov_chance(fleet: Fleet, stock: Int) -> F64 {
-  // Each is how many machines fail together, and how often in a day.
-  var failures: List<(Int, F64)> = [(1, 1.0 / 25.0)]
-  if not fleet.batches.is_empty() {
-    failures.extend([(2, 0.01 / 3.0), (3, 0.01 / 3.0), (4, 0.01 / 3.0)])
+  require fleet.batches.all(batch => batch.repair is none)
+
+  :exponential(mean_repair) = fleet.repair else panic("the repairs have to be exponential")
+
+  // Each is how many machines fail together, and how often in a day. They're worked out here, and
+  // not by Fleet's methods, so that a slip in those can't change this too.
+  var failures: List<(Int, F64)> = [(1, F64(fleet.servers) * fleet.failure_rate / 365.0)]
+  for batch in fleet.batches {
+    sizes = F64(batch.largest - batch.smallest + 1)
+    for size in batch.smallest..=batch.largest { failures.push((size, 1.0 / batch.every / sizes)) }
   }
 
   var chances = List.filled_by(30, away => if away == 0 { 1.0 } else { 0.0 })
@@ -117,7 +123,7 @@ fn markov_chance(fleet: Fleet, stock: Int) -> F64 {
     // In the long run, the count falls below each number as often as it rises to it or past it.
     for away in 1..chances.size {
       rises = failures.sum(((size, rate)) => rate * chances[max(away - size, 0)..away].sum())
-      chances[away] = rises * 50.0 / F64(away)
+      chances[away] = rises * mean_repair / F64(away)
     }
 
     total = chances.sum()
@@ -125,10 +131,11 @@ fn markov_chance(fleet: Fleet, stock: Int) -> F64 {
   }
 
   step = 0.01
-  for _ in 0..3_000 {
+  steps = (fleet.period / step).round().to_int() else panic("the period is too long")
+  for _ in 0..steps {
     var next = copy chances
     for away, chance in chances {
-      repair = F64(away) * step / 50.0
+      repair = F64(away) * step / mean_repair
       next[away] -= chance * repair
       if away > 0 { next[away - 1] += chance * repair }
       for (size, rate) in failures {
