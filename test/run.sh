@@ -6,26 +6,31 @@ expect_text() {
   grep -qF -- "$1" report || { echo "expected '$1', but got: $(cat report)"; exit 1; }
 }
 
+# Takes an exit code, and then the program's arguments. Callers redirect the program's output, so a
+# wrong code is reported on descriptor 3, which stays the script's own.
+exec 3>&1
+expect_exit() {
+  expected=$1
+  shift
+  code=0
+  "$PROGRAM" "$@" || code=$?
+  [ "$code" -eq "$expected" ] || { echo "expected exit code $expected, but got $code: $*" >&3; exit 1; }
+}
+
 example="--servers 2000 --failure-rate 4% --repair 3d..10d --period 1y --target 1% --seed 42"
 "$PROGRAM" $example > report
 expect_text 'Recommended: 8 spares'
 
 # If the report can't be written, the exit code mustn't say that a level was recommended.
-code=0
-"$PROGRAM" $example 1< /dev/null 2> report || code=$?
-[ "$code" -eq 3 ] || { echo "expected exit code 3 for lost output, but got $code"; exit 1; }
+expect_exit 3 $example 1< /dev/null 2> report
 expect_text 'the report is incomplete'
 
 # Part of a report may have got out, so the warning about the start isn't lost with the rest.
-code=0
-"$PROGRAM" $example --own 8 1< /dev/null 2> report || code=$?
-[ "$code" -eq 3 ] || { echo "expected exit code 3 for lost output, but got $code"; exit 1; }
+expect_exit 3 $example --own 8 1< /dev/null 2> report
 expect_text 'pass --start running'
 
 # Help that can't be written mustn't look like a success, or a crash.
-code=0
-"$PROGRAM" --help 1< /dev/null 2> report || code=$?
-[ "$code" -eq 3 ] || { echo "expected exit code 3 for lost help, but got $code"; exit 1; }
+expect_exit 3 --help 1< /dev/null 2> report
 expect_text 'output was lost'
 
 # The widest range of levels takes no more room than a narrow one.
@@ -79,7 +84,5 @@ expect_text 'Recommended: 1,000,000 spares'
 one_day="$whole_site --batch 1000000/2d/exp:6d --period 1d --spares 2000000 --target 15%"
 "$PROGRAM" $one_day > report
 expect_text 'Recommended: 2,000,000 spares'
-code=0
-"$PROGRAM" $one_day --start running > report || code=$?
-[ "$code" -eq 1 ] || { echo "expected exit code 1 for too few spares, but got $code"; exit 1; }
+expect_exit 1 $one_day --start running > report
 expect_text 'every level tried is insufficient'
