@@ -241,6 +241,9 @@ fn owned_line(rows: [Row], target: Chance, owned: Size) -> Text {
 fn buying_advice(rows: [Row], target: Chance, owned: Size, recommended: Size) -> Text {
   require owned < recommended
 
+  // It says to buy just when the level below the recommended one is insufficient.
+  claim result.ends_with(" more.") == (findings.bounds_for(rows, recommended - 1).low > target)
+
   more = (recommended - owned).with_commas()
   if findings.bounds_for(rows, recommended - 1).verdict(target) == :insufficient {
     "Buy {more} more."
