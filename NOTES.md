@@ -15,7 +15,6 @@
 ## Other rules
 - A machine from an earlier failure that comes back at the very moment of a failure can serve as a spare for it.
 - The warning for `--own` without `--start` is written even if the report couldn't be, since part of it may have got out. It isn't after a closed pipe, which ends the program at once.
-- Levels that ran short in the same periods share one row of the table.
 - Every level's range comes from the last check, so a level that settled early goes on being sampled with the others.
 - An owned stock outside the levels tried takes no more trials if it's undecided, and isn't in the "Undecided" line.
 - A range of repair times is accepted if its ends are in order or equal as typed, in any units. One that runs backwards is refused, unless it's by so little that its ends round into order as floats.

@@ -3,6 +3,40 @@ import server/scenarios { CommandResult, run_command }
 import /src/main { with_tool }
 import ./helpers { amend, any_budget_warning, budget_warning, daily, question, slow_warning }
 
+test "the README's example runs exactly as shown" with scenarios {
+  set_time_limit(120s)
+  expected = """
+    Servers     2,000, with a failure rate of 4% a year
+    Repairs     3 to 10 days, uniform
+    Period      365 days
+    Start       already running, with some of the spares away for repair
+    Target      at most 1% chance of a shortage
+    Confidence  95%, for all the ranges together
+    Seed        42
+    Trials      51,200, of a budget of 1,000,000
+
+    Spares  Shortages  Estimate     Low     High  Verdict
+      0..2     51,200   100.00%  99.98%  100.00%  insufficient
+         3     51,175    99.95%  99.89%   99.99%  insufficient
+         4     47,111    92.01%  91.49%   92.51%  insufficient
+         5     26,483    51.72%  50.79%   52.66%  insufficient
+         6      8,425    16.46%  15.77%   17.16%  insufficient
+         7      1,869     3.65%   3.31%    4.02%  insufficient
+         8        354     0.69%   0.54%    0.86%  sufficient
+         9         61     0.12%   0.06%    0.20%  sufficient
+        10         12     0.02%   0.00%    0.07%  sufficient
+        11          2     0.00%   0.00%    0.03%  sufficient
+
+    Recommended: 8 spares, the fewest shown to be sufficient.
+    Owned: 6 spares, insufficient. Buy 2 more.
+
+    """
+  with_tool(() => {
+    expect run_command("{question} --start running --own 6 --seed 42")
+      == CommandResult { stdout: expected }
+  })
+}
+
 test "a small budget leaves levels undecided, and they aren't recommended" with scenarios {
   expected = """
     Servers     2,000, with a failure rate of 4% a year
