@@ -14,7 +14,10 @@ expect_exit() {
   shift
   code=0
   "$PROGRAM" "$@" || code=$?
-  [ "$code" -eq "$expected" ] || { echo "expected exit code $expected, but got $code: $*" >&3; exit 1; }
+  if [ "$code" -ne "$expected" ]; then
+    echo "expected exit code $expected, but got $code, for: $*" >&3
+    exit 1
+  fi
 }
 
 example="--servers 2000 --failure-rate 4% --repair 3d..10d --period 1y --target 1% --seed 42"
